@@ -1,0 +1,146 @@
+// The lie of the land, and what a high tide does to it. Heights and water levels are in
+// centimeters above chart datum.
+import random
+import ./grid { Mask, Square, Trail, square_count }
+import ./pitches { Pitch, Site }
+
+// The stretches of path that are low enough to flood, which are numbered on the map.
+pub type Dip = Int where 1 <= it <= 12
+
+pub type Surface = sea | dune | marsh | gate | path | dip(Dip) | pitch(Pitch)
+
+// North is at the top. Pitches are lettered, dips are numbered, and the rest is in `read_plan`.
+const plan = """
+  ~  ~  ~  ~  ~  ~  ~  ~  ~  ~
+  ~  a  b  c  ^  ~  ^  d  e  ~
+  ~  1  2  3  ^  ~  ^  4  5  ~
+  ^  ^  ^  .  .  6  7  .  ^  ^
+  ^  ^  ^  .  ^  ,  ^  ^  ^  ^
+  @  .  .  .  .  8  9  10 11 12
+  ^  i  j  k  l  ^  ^  f  g  h
+  """
+
+pub const surfaces: List<Surface> = read_plan()
+
+fn read_plan() -> List<Surface> {
+  plan.words().map(word => match word {
+    "~" => Surface.sea
+    "^" => :dune
+    "," => :marsh
+    "@" => :gate
+    "." => :path
+    else => if Pitch.from_name(word) is some(pitch) {
+      :pitch(pitch)
+    } else {
+      :dip(word.to_int() else panic("the plan has an unknown mark"))
+    }
+  })
+}
+
+pub const open_sea: Mask = grid.mask(square => surfaces[square] is :sea)
+const gate: Mask = grid.mask(square => surfaces[square] is :gate)
+
+// Every pitch stands clear of the path beside it, so the path is cut first. The Hollow (F to H, and
+// dips 10 to 12) is the lowest ground of all, and is kept dry only by the sill at dip 9.
+table usual_height(surface: Surface) -> Int {
+  :sea                                   => 0
+  :marsh                                 => 380
+  :dune                                  => 700
+  :gate or :path                         => 590
+  :dip(1)                                => 425
+  :dip(2)                                => 430
+  :dip(3)                                => 440
+  :dip(4) or :dip(5)                     => 480
+  :dip(6)                                => 445
+  :dip(7)                                => 465
+  :dip(8)                                => 465
+  :dip(9)                                => 500
+  :dip(_)                                => 405
+  :pitch(:a)                             => 460
+  :pitch(:b)                             => 470
+  :pitch(:c)                             => 485
+  :pitch(:d)                             => 525
+  :pitch(:e)                             => 510
+  :pitch(:f) or :pitch(:g) or :pitch(:h) => 435
+  :pitch(_)                              => 610
+}
+
+// The winter's storms leave each dip and pitch up to this much higher or lower than usual.
+const sand_drift = 12
+
+pub const duckboard_height = 40
+
+// A height for each square. The real ground is one of these, and the player's survey is another.
+pub data Ground { heights: [Int; square_count] }
+
+pub fn Surface.is_surveyed(self) -> Bool { self is :dip(_) | :pitch(_) }
+
+pub fn Ground.generate(edit rng: random.Rng) -> Ground {
+  var heights = [0; square_count]
+  for square, surface in surfaces {
+    heights[square] = usual_height(surface)
+    if surface.is_surveyed() { heights[square] += rng.between(-sand_drift, sand_drift) }
+  }
+
+  Ground { heights }
+}
+
+pub spec fn is_low(ground: Ground, level: Int, square: Square) -> Bool {
+  ground.heights[square] < level
+}
+
+// The squares that are under water when the sea stands at this level.
+pub fn Ground.flood(self, level: Int) -> Trail {
+  // The sea floods only low ground, and only from the sea itself or from ground that it flooded
+  // earlier.
+  claim every square in 0..square_count {
+    if result[square] is some(step) {
+      is_low(self, level, square)
+        and step >= 0
+        and (open_sea[square] or any from in 0..square_count {
+          grid.share_a_side(square, from) and result[from] is some(earlier) and earlier < step
+        })
+    }
+  }
+
+  // No low ground stays dry beside the water.
+  claim every square in 0..square_count {
+    if is_low(self, level, square) and (open_sea[square] or grid.is_beside(result, square)) {
+      result[square] is not none
+    }
+  }
+
+  grid.spread(open_sea, grid.mask(square => @heights[square] < level))
+}
+
+// What a night's high water does to a site.
+pub type Impact = dry | cut_off | flooded
+
+// The campground at high water.
+pub type HighWater { pub readonly water: Trail, walkable: Trail }
+
+// Duckboards let guests walk over shallow water. They don't hold the water back.
+pub fn Ground.high_water(self, level: Int, duckboards: [Dip]) -> HighWater {
+  claim result.water == @flood(level)
+
+  water = @flood(level)
+  passable = grid.mask(square => match surfaces[square] {
+    :gate | :path => water[square] is none
+    :dip(dip) => water[square] is none
+      or (duckboards.has(dip) and level <= @heights[square] + duckboard_height)
+    :sea | :dune | :marsh | :pitch(_) => false
+  })
+
+  HighWater { water, walkable: grid.spread(gate, passable) }
+}
+
+pub fn HighWater.is_wet(self, square: Square) -> Bool { @water[square] is not none }
+
+// A double site fares as badly as the worse of its pitches.
+pub fn HighWater.impact(self, site: Site) -> Impact {
+  claim (result is :flooded) == any pitch: Pitch { site.covers(pitch) and @is_wet(pitch.square) }
+
+  if @is_wet(site.first.square) or @is_wet(site.last.square) { return :flooded }
+  has_path = site.pitches().all(pitch => grid.way_in(@walkable, pitch.square) is not none)
+  if has_path { :dry } else { :cut_off }
+}

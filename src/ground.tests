@@ -1,0 +1,68 @@
+import ./pitches { find_site }
+
+type Level = Int where 350 <= it <= 620
+
+fn usual_ground() -> Ground {
+  var heights = [0; square_count]
+  for square, surface in surfaces { heights[square] = usual_height(surface) }
+  Ground { heights }
+}
+
+fn impact_on(name: Str, level: Int, duckboards: [Dip] = []) -> Impact {
+  usual_ground().high_water(level, duckboards).impact(find_site(name) else panic("no such site"))
+}
+
+test "the plan fills the map, and has each pitch on its square" {
+  expect surfaces.size == square_count
+  pitch = each(Pitch.all)
+  expect surfaces[pitch.square] == :pitch(pitch)
+}
+
+test "a rising tide cuts the path, and then floods the pitch" {
+  expect impact_on("C", 440) == :dry and impact_on("C", 441) == :cut_off
+  expect impact_on("C", 485) == :cut_off and impact_on("C", 486) == :flooded
+}
+
+test "a double site floods with its lower pitch" {
+  expect impact_on("BC", 471) == :flooded and impact_on("DE", 511) == :flooded
+}
+
+test "the Hollow lies below the tide, and stays dry until the sea tops the sill" {
+  expect impact_on("G", 465) == :dry
+  expect impact_on("G", 500) == :cut_off and impact_on("G", 500, [8]) == :dry
+  expect impact_on("G", 501, [8, 9]) == :flooded
+}
+
+test "duckboards have to cover every wet dip on the way, and only cross shallow water" {
+  expect impact_on("D", 470, [6]) == :cut_off and impact_on("D", 470, [6, 7]) == :dry
+  expect impact_on("D", 485, [4, 6, 7]) == :dry and impact_on("D", 486, [4, 6, 7]) == :cut_off
+}
+
+test "on any season's ground, a pitch's path is cut at a lower tide than floods it" (seed: u32) {
+  var rng = random.new(seed)
+  ground = Ground.generate(edit rng)
+  var before = ground.high_water(380, [])
+  for level in 381..=560 {
+    now = ground.high_water(level, [])
+    for site in pitches.sites_of_width(1) {
+      if now.impact(site) is :flooded { expect before.impact(site) != :dry }
+      if site.first.area is :field { expect now.impact(site) == :dry }
+    }
+
+    before = now
+  }
+}
+
+test "duckboards never change where the water goes, or make a site worse" (
+  seed: u32,
+  level: Level,
+  duckboards: List<Dip>,
+) {
+  var rng = random.new(seed)
+  ground = Ground.generate(edit rng)
+  (bare, boarded) = (ground.high_water(level, []), ground.high_water(level, duckboards))
+  expect bare.water == boarded.water
+  for site in pitches.sites_of_width(1) {
+    expect Int(boarded.impact(site)) <= Int(bare.impact(site))
+  }
+}
