@@ -73,16 +73,24 @@ pub const duckboard_height = 40
 // A height for each square. The real ground is one of these, and the player's survey is another.
 pub data Ground { heights: [Int; square_count] }
 
-pub fn Surface.is_surveyed(self) -> Bool { self is :dip(_) | :pitch(_) }
-
-pub fn Ground.generate(edit rng: random.Rng) -> Ground {
+pub fn Ground.usual() -> Ground {
   var heights = [0; square_count]
+  for square, surface in surfaces { heights[square] = usual_height(surface) }
+  Ground { heights }
+}
+
+// Returns this ground with each dip and pitch up to `most` higher or lower.
+pub fn Ground.roughen(self, most: Int, edit rng: random.Rng) -> Ground {
+  var heights = @heights
   for square, surface in surfaces {
-    heights[square] = usual_height(surface)
-    if surface.is_surveyed() { heights[square] += rng.between(-sand_drift, sand_drift) }
+    if surface is :dip(_) | :pitch(_) { heights[square] += rng.between(-most, most) }
   }
 
   Ground { heights }
+}
+
+pub fn Ground.generate(edit rng: random.Rng) -> Ground {
+  Ground.usual().roughen(sand_drift, edit rng)
 }
 
 pub spec fn is_low(ground: Ground, level: Int, square: Square) -> Bool {

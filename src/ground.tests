@@ -1,15 +1,9 @@
-import ./pitches { find_site }
+import ./fixtures
 
 type Level = Int where 350 <= it <= 620
 
-fn usual_ground() -> Ground {
-  var heights = [0; square_count]
-  for square, surface in surfaces { heights[square] = usual_height(surface) }
-  Ground { heights }
-}
-
 fn impact_on(name: Str, level: Int, duckboards: [Dip] = []) -> Impact {
-  usual_ground().high_water(level, duckboards).impact(find_site(name) else panic("no such site"))
+  Ground.usual().high_water(level, duckboards).impact(fixtures.site(name))
 }
 
 test "the plan fills the map, and has each pitch on its square" {

@@ -1,4 +1,4 @@
-pub fn site(name: Str) -> Site { find_site(name) else panic("no such site") }
+import ./fixtures { site }
 
 test "a double site stays within one area" {
   expect sites_of_width(2).map(each => each.name()).join(" ") == "AB BC DE FG GH IJ JK KL"

@@ -1,0 +1,101 @@
+// The player's rough survey of the ground, and the flooding that it predicts.
+import random
+import ./grid { Square, square_count }
+import ./ground { Dip, Ground, HighWater, Impact }
+import ./pitches { Site }
+import ./weather { Night, Prediction, Weather }
+
+// The most that a surveyed height can be out by, in centimeters.
+pub const most_error = 12
+
+// A height that a tidemark showed to be wrong.
+pub data Correction { square: Square, was: Int, now: Int }
+
+pub fn rough_survey(real: Ground, edit rng: random.Rng) -> Ground {
+  real.roughen(most_error, edit rng)
+}
+
+// Measures again each square where the water contradicts the survey. Ground that the water never
+// came near says nothing about its height.
+pub fn read_tidemark(edit survey: Ground, real: Ground, level: Int) -> List<Correction> {
+  water = real.flood(level)
+  var corrections = List<Correction>()
+  for square in 0..square_count {
+    is_wet = water[square] is not none
+    was_reached = is_wet or grid.way_in(water, square) is not none
+    if was_reached and is_wet != (survey.heights[square] < level) {
+      corrections.push(Correction {
+        square,
+        was: survey.heights[square],
+        now: real.heights[square],
+      })
+
+      survey.heights[square] = real.heights[square]
+    }
+  }
+
+  corrections
+}
+
+// All that the player knows about the nights ahead. It leaves out the real ground and the real
+// wind, so a prediction can't give them away.
+pub data Outlook { survey: Ground, duckboards: List<Dip>, predictions: List<Prediction> }
+  where predictions.size == weather.season_nights
+
+pub fn outlook(survey: Ground, duckboards: [Dip], season: Weather, today: Night) -> Outlook {
+  predictions = List.filled_by(weather.season_nights, at => season.predict(at + 1, today))
+  Outlook { survey, duckboards, predictions }
+}
+
+pub fn Outlook.level(self, night: Night) -> Int { @predictions[night - 1].level() }
+
+pub fn Outlook.high_water(self, night: Night) -> HighWater {
+  @survey.high_water(@level(night), @duckboards)
+}
+
+pub fn Outlook.impact(self, site: Site, night: Night) -> Impact { @high_water(night).impact(site) }
+
+// A night on which a site is predicted to be cut off or flooded.
+pub data Warning { night: Night, level: Int, impact: Impact }
+
+// Lists the trouble that's predicted for a stay, from its first night to its last.
+pub fn Outlook.warnings(self, site: Site, first: Night, last: Night) -> List<Warning> {
+  // No night of predicted trouble is left out.
+  claim every night in first..=last {
+    @impact(site, night) is :dry or result.has(@warning(site, night))
+  }
+
+  // There's no false alarm.
+  claim every warning in result {
+    first <= warning.night <= last
+      and warning == @warning(site, warning.night)
+      and warning.impact is not :dry
+  }
+
+  var warnings = List<Warning>()
+  for night in first..last + 1 {
+    warning = @warning(site, night)
+    if warning.impact is not :dry { warnings.push(warning) }
+  }
+
+  warnings
+}
+
+pub fn Outlook.warning(self, site: Site, night: Night) -> Warning {
+  Warning { night, level: @level(night), impact: @impact(site, night) }
+}
+
+// The highest water at which the survey has this site faring no worse than `worst`.
+pub fn Outlook.safe_up_to(self, site: Site, worst: Impact) -> Int {
+  require worst is not :flooded
+
+  // Higher water never helps, so the answer can be found by halving.
+  var safe = 0, unsafe = 1000
+  while unsafe - safe > 1 {
+    level = (safe + unsafe) / 2
+    impact = @survey.high_water(level, @duckboards).impact(site)
+    if Int(impact) <= Int(worst) { safe = level } else { unsafe = level }
+  }
+
+  safe
+}
