@@ -1,0 +1,89 @@
+// The book of who holds which ground, on which nights.
+import ./parties { Party, Stay }
+import ./pitches { Pitch, Site }
+import ./reviews { Grievances }
+
+// What has happened to a party since it booked. `discount` is the pounds to take off its bill.
+pub data Visit { grievances: Grievances = Grievances {}, discount: Size = 0 }
+
+// `rate` is the price of a night, as it was quoted.
+pub data Booking { party: Party, site: Site, rate: Size, visit: Visit = Visit {} }
+
+pub fn Booking.is_in_the_way(self, site: Site, stay: Stay) -> Bool {
+  @site.overlaps(site) and @party.stay.overlaps(stay)
+}
+
+pub spec fn holds(booking: Booking, pitch: Pitch, night: Int) -> Bool {
+  (booking.site.first == pitch or booking.site.last == pitch)
+    and booking.party.stay.first <= night <= booking.party.stay.last
+}
+
+// The bookings are kept by the party's name, until the party leaves.
+pub type Register { pub readonly bookings: Map<Text, Booking> = Map() }
+  claim every name, booking in @bookings { booking.party.name == name }
+  claim every name, booking in @bookings {
+    every other_name, other in @bookings {
+      name == other_name or not other.is_in_the_way(booking.site, booking.party.stay)
+    }
+  }
+
+pub proof fn no_two_parties_hold_the_same_ground(register: Register, pitch: Pitch, night: Int) {
+  claim every name, booking in register.bookings {
+    every other_name, other in register.bookings {
+      if holds(booking, pitch, night) and holds(other, pitch, night) { name == other_name }
+    }
+  }
+}
+
+pub fn Register.new() -> Register { Register {} }
+
+// Returns another party's booking that keeps this party off the site.
+pub fn Register.obstacle(self, party: Party, site: Site) -> Booking? {
+  claim (result is none) == every name, booking in @bookings {
+    name == party.name or not booking.is_in_the_way(site, party.stay)
+  }
+
+  for name, booking in @bookings {
+    if name != party.name and booking.is_in_the_way(site, party.stay) { return booking }
+  }
+
+  none
+}
+
+pub data Taken { by: Booking }
+
+// Writes a booking in, in place of any that its party has already.
+pub fn Register.put(edit self, booking: Booking) {
+  claim fails == ((old self).obstacle(booking.party, booking.site) is not none)
+  claim if fails { identical(self, old self) }
+  claim if succeeds { @bookings.get(booking.party.name) == booking }
+  claim every name: Text {
+    name == booking.party.name or @bookings.get(name) == (old @bookings).get(name)
+  }
+
+  if @obstacle(booking.party, booking.site) is some(other) { fail Taken { by: other } }
+  @bookings[booking.party.name] = booking
+}
+
+pub fn Register.remove(edit self, name: Str) {
+  claim not @bookings.has(name)
+  claim every other: Text {
+    other == name or @bookings.get(other) == (old @bookings).get(other)
+  }
+
+  _ = @bookings.swap_remove(name)
+}
+
+// The bookings, by arrival and then by site.
+pub fn Register.in_order(self) -> List<Booking> {
+  @bookings.values().sorted_by(booking => (booking.party.stay.first, Int(booking.site.first)))
+}
+
+// The parties next door to a site on any night of a stay.
+pub fn Register.neighbors(self, party: Party, site: Site, stay: Stay) -> List<Booking> {
+  @in_order().filter(
+    other => other.party.name != party.name
+      and other.site.is_next_to(site)
+      and other.party.stay.overlaps(stay)
+  )
+}
