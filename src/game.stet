@@ -1,0 +1,96 @@
+// A season at the campground, and everything that the player can do in it.
+import random
+import ./ground { Dip, Ground }
+import ./parties { Party, Stay }
+import ./pitches { Site }
+import ./register { Booking, Register, Taken }
+import ./reviews { Luck, Rating, Review }
+import ./survey { Outlook, Warning }
+import ./weather { Night, Weather, season_nights }
+
+// All of a season's chance is drawn at the start, so nothing that the player does can shift it.
+// It's private, so no screen can give it away.
+data Fate { ground: Ground, weather: Weather, callers: List<List<Party>>, luck: List<Luck> }
+
+pub type Game {
+  fate: Fate,
+  pub readonly today: Night = 1,
+  pub readonly survey: Ground,
+  pub readonly duckboards: List<Dip> = [],
+  pub readonly register: Register = Register.new(),
+  pub readonly reviews: List<Review> = [],
+  waiting: List<Party> = [],  // Today's callers who haven't had an answer, in order.
+}
+
+// Why a command can't be carried out.
+pub type Refusal = nobody_is_calling | wrong_width(Party) | taken(Booking)
+
+pub fn Game.new(seed: u32) -> Game {
+  var rng = random.new(seed)
+  fate = Fate {
+    ground: Ground.generate(edit rng),
+    weather: Weather.generate(edit rng),
+    callers: parties.possible_callers(edit rng),
+    luck: List.filled_by(season_nights, _ => rng.below(10)),
+  }
+
+  var game = Game { fate, survey: survey.rough_survey(fate.ground, edit rng) }
+  game.waiting = game.todays_callers()
+  game
+}
+
+fn Game.todays_callers(self) -> List<Party> {
+  calls = reviews.calls_in_a_day(@rating(), @fate.luck[@today - 1])
+  copy @fate.callers[@today - 1][..calls]
+}
+
+pub fn Game.rating(self) -> Rating { reviews.rating(@reviews) }
+
+// The party on the telephone. The player can't see who is behind it.
+pub fn Game.caller(self) -> Party? { @waiting.first() }
+
+pub fn Game.outlook(self) -> Outlook { survey.outlook(@survey, @duckboards, @fate.weather, @today) }
+
+// The part of a party's stay that's still to come.
+pub fn Game.nights_left(self, party: Party) -> Stay {
+  Stay { first: max(party.stay.first, @today), last: party.stay.last }
+}
+
+// The trouble that's predicted if a party takes a site.
+pub data Caution { party: Party, site: Site, warnings: List<Warning> }
+
+pub fn Game.caution(self, party: Party, site: Site) -> Caution {
+  nights = @nights_left(party)
+  Caution { party, site, warnings: @outlook().warnings(site, nights.first, nights.last) }
+}
+
+// A party is only placed where trouble is predicted if the player has `seen` just that caution.
+pub type Placing = placed(Booking) | held_back(Caution)
+
+// Returns the caution that the player still has to see before this party takes this site. Fails if
+// the site won't do at all.
+fn Game.vet(self, party: Party, site: Site, seen: Caution?) -> Caution? {
+  if site.pitches().size != party.kind.width { fail Refusal.wrong_width(party) }
+  if @register.obstacle(party, site) is some(other) { fail Refusal.taken(other) }
+  caution = @caution(party, site)
+  if caution.warnings.is_empty() or seen == caution { none } else { caution }
+}
+
+fn write_in(edit book: Register, booking: Booking) {
+  book.put(booking) catch Taken { .. } { panic("the site was found to be free") }
+}
+
+pub fn Game.accept(edit self, site: Site, seen: Caution?) -> Placing {
+  party = @caller() else fail Refusal.nobody_is_calling
+  if @vet(party, site, seen) is some(caution) { return :held_back(caution) }
+
+  booking = Booking { party, site, rate: party.kind.price_of(site) }
+  write_in(edit @register, booking)
+  _ = @waiting.remove(0)
+  :placed(booking)
+}
+
+pub fn Game.turn_away(edit self) -> Party {
+  if @waiting.is_empty() { fail Refusal.nobody_is_calling }
+  @waiting.remove(0)
+}
