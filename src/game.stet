@@ -1,12 +1,14 @@
 // A season at the campground, and everything that the player can do in it.
 import random
+import ./grid
 import ./ground { Dip, Ground }
+import ./night { Departure, Sleep }
 import ./parties { Party, Stay }
 import ./pitches { Site }
 import ./register { Booking, Register, Taken }
 import ./reviews { Luck, Rating, Review }
-import ./survey { Outlook, Warning }
-import ./weather { Night, Weather, season_nights }
+import ./survey { Correction, Outlook, Warning }
+import ./weather { Night, Surge, Weather, season_nights }
 
 // All of a season's chance is drawn at the start, so nothing that the player does can shift it.
 // It's private, so no screen can give it away.
@@ -15,15 +17,22 @@ data Fate { ground: Ground, weather: Weather, callers: List<List<Party>>, luck: 
 pub type Game {
   fate: Fate,
   pub readonly today: Night = 1,
+  pub readonly is_over: Bool = false,
   pub readonly survey: Ground,
   pub readonly duckboards: List<Dip> = [],
   pub readonly register: Register = Register.new(),
   pub readonly reviews: List<Review> = [],
+  pub readonly takings: Int = 0,
   waiting: List<Party> = [],  // Today's callers who haven't had an answer, in order.
 }
 
 // Why a command can't be carried out.
-pub type Refusal = nobody_is_calling | wrong_width(Party) | taken(Booking)
+pub type Refusal =
+  | nobody_is_calling
+  | still_calling(Party)
+  | season_is_over
+  | wrong_width(Party)
+  | taken(Booking)
 
 pub fn Game.new(seed: u32) -> Game {
   var rng = random.new(seed)
@@ -93,4 +102,52 @@ pub fn Game.accept(edit self, site: Site, seen: Caution?) -> Placing {
 pub fn Game.turn_away(edit self) -> Party {
   if @waiting.is_empty() { fail Refusal.nobody_is_calling }
   @waiting.remove(0)
+}
+
+pub data Report {
+  night: Night,
+  predicted: Int,
+  level: Int,
+  surge: Surge,
+  water: grid.Trail,
+  sleeps: List<Sleep>,
+  departures: List<Departure>,
+  corrections: List<Correction>,
+}
+
+fn Game.settle(edit self, departure: Departure) {
+  @takings += departure.paid
+  @reviews.push(departure.review)
+}
+
+// Lets the tide come in, and opens the next day.
+pub fn Game.pass_night(edit self) -> Report {
+  if @is_over { fail Refusal.season_is_over }
+  if @caller() is some(party) { fail Refusal.still_calling(party) }
+
+  tonight = @fate.weather.on(@today)
+  level = tonight.level()
+  high_water = @fate.ground.high_water(level, @duckboards)
+  aftermath = night.pass(edit @register, @today, high_water)
+  for departure in aftermath.departures { @settle(departure) }
+
+  report = Report {
+    night: @today,
+    predicted: @outlook().level(@today),
+    level,
+    surge: tonight.surge,
+    water: high_water.water,
+    sleeps: aftermath.sleeps,
+    departures: aftermath.departures,
+    corrections: survey.read_tidemark(edit @survey, @fate.ground, level),
+  }
+
+  if @today == season_nights {
+    @is_over = true
+  } else {
+    @today += 1
+    @waiting = @todays_callers()
+  }
+
+  report
 }

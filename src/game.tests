@@ -2,7 +2,7 @@ import ./fixtures { party, site }
 import ./weather { NightWeather, Surge }
 
 // A season on the usual ground, perfectly surveyed, in a dead calm. Its tides start at these levels
-// and then stay low. These parties call on the first day, and nobody calls after that.
+// and then stay low. These parties call on the first day.
 fn staged(tides: [Int], callers: [Party]) -> Game {
   nights = List.filled_by(season_nights, at => NightWeather {
     tide: tides.get(at) else 400,
@@ -41,4 +41,92 @@ test "a caution counts the forecast wind" {
   game.fate.weather.nights[0].forecast = :gale
   expect game.accept(site("A"), none) is :held_back(caution)
     and caution.warnings == [Warning { night: 1, level: 475, impact: :flooded }]
+}
+
+// A staged season in which these parties have been booked onto these sites, whatever the cautions.
+fn booked(tides: [Int], guests: [(Party, Str)]) -> Game {
+  var game = staged(tides, guests.map(guest => guest.0))
+  for (guest, name) in guests {
+    expect game.accept(site(name), game.caution(guest, site(name))) is :placed(_)
+  }
+
+  game
+}
+
+// Turns away the rest of the day's callers, and lets the night pass.
+fn Game.skip_to_morning(edit self) -> Report {
+  while @caller() is not none { _ = @turn_away() }
+  @pass_night()
+}
+
+fn Game.stars(self) -> List<Int> { @reviews.map(review => review.stars) }
+
+test "the night waits until every call has been answered" {
+  var game = staged([], [party("Ito", :couple, 1, 2)])
+  expect game.pass_night() fails :still_calling(_)
+}
+
+test "a party pays and writes its review on the morning after its last night" {
+  var game = booked([], [(party("Ito", :couple, 2, 3), "A")])
+  expect game.skip_to_morning().sleeps.is_empty()
+  expect game.skip_to_morning().departures.is_empty() and game.takings == 0
+  expect game.skip_to_morning().departures.size == 1
+  expect game.takings == 140 and game.stars() == [5] and game.register.bookings.is_empty()
+}
+
+test "a flood sends home those who are there, and keeps the bookings of those who aren't" {
+  var game =
+    booked([400, 465], [(party("Ito", :couple, 1, 3), "A"), (party("Kim", :couple, 4, 5), "A")])
+  _ = game.skip_to_morning()
+  expect game.skip_to_morning().departures.map(each => each.ending) == [:soaked]
+  expect game.takings == 0 and game.stars() == [1] and game.register.bookings.keys() == ["Kim"]
+}
+
+test "the wind floods a pitch that was predicted to be dry" {
+  var game = booked([420], [(party("Ito", :couple, 1, 1), "A")])
+  game.fate.weather.nights[0].surge = Surge { wind: :gale, rise: 50 }
+  report = game.pass_night()
+  expect (report.predicted, report.level, report.sleeps[0].impact) == (420, 470, :flooded)
+}
+
+test "a cut path costs a star, unless the party is happy to wade" {
+  var game =
+    booked([450], [(party("Ito", :couple, 1, 1), "A"), (party("Kim", :surfers, 1, 1), "C")])
+  _ = game.pass_night()
+  expect game.stars() == [4, 5] and game.takings == 70 + 32
+}
+
+test "a loud party on its last night still wakes the light sleepers next door, and only them" {
+  var game = booked(
+    [],
+    [
+      (party("Loud", :surfers, 1, 1), "J"),
+      (party("Light", :birders, 1, 2), "I"),
+      (party("Sound", :cyclists, 1, 1), "K"),
+      (party("Far", :birders, 1, 1), "L"),
+    ],
+  )
+
+  expect game.pass_night().sleeps.map(each => each.kept_awake_by.join("")) == ["", "Loud", "", ""]
+  expect game.skip_to_morning().sleeps[0].kept_awake_by.is_empty()
+  expect game.stars() == [4, 5, 4, 3]  // All but the cyclists also missed their wish.
+}
+
+test "the season ends after its last night, with everyone checked out" {
+  var game = booked([], [(party("Ito", :cyclists, 28, 28), "I")])
+  for _ in 0..season_nights { _ = game.skip_to_morning() }
+  expect game.is_over and game.takings == 15 and game.caller() is none
+  expect game.pass_night() fails :season_is_over
+}
+
+test "reviews decide how many call" (seed: u32) {
+  var calls = List<Int>()
+  for stars in [1, 3, 5] {
+    var game = Game.new(seed)
+    game.reviews = List.filled(10, Review { name: "Ito", stars, remark: "" })
+    _ = game.skip_to_morning()
+    calls.push(game.waiting.size)
+  }
+
+  expect calls == [calls[0], calls[0] + 2, calls[0] + 4]
 }

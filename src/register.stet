@@ -65,6 +65,11 @@ pub fn Register.put(edit self, booking: Booking) {
   @bookings[booking.party.name] = booking
 }
 
+pub fn Register.set_visit(edit self, name: Str, visit: Visit) {
+  edit booking = @bookings.get(name) else panic("only a party in the register has a visit")
+  booking.visit = visit
+}
+
 pub fn Register.remove(edit self, name: Str) {
   claim not @bookings.has(name)
   claim every other: Text {

@@ -1,0 +1,94 @@
+// What a night does to the guests, and what they pay when they leave.
+import ./ground { HighWater, Impact }
+import ./parties { Kind }
+import ./register { Booking, Register }
+import ./reviews { Ending, Review }
+import ./weather { Night }
+
+// How one party's night went. `booking` already has the night counted in its visit.
+pub data Sleep { booking: Booking, impact: Impact, kept_awake_by: List<Text> }
+
+pub fn keeps_awake(noisy: Kind, sleeper: Kind) -> Bool {
+  noisy.habit is :loud and sleeper.habit is :light_sleeper
+}
+
+pub fn sleep(booking: Booking, book: Register, night: Night, high_water: HighWater) -> Sleep {
+  claim result.booking == Booking { ..booking, visit: result.booking.visit }
+  claim result.impact == high_water.impact(booking.site)
+
+  kind = booking.party.kind
+  impact = high_water.impact(booking.site)
+  kept_awake_by = book.neighbors(booking.party, booking.site, parties.Stay {
+    first: night,
+    last: night,
+  })
+    .filter(other => keeps_awake(other.party.kind, kind))
+    .map(other => other.party.name)
+
+  var visit = booking.visit
+  if not kept_awake_by.is_empty() { visit.grievances.noisy_nights += 1 }
+  if impact is :cut_off and not kind.wades { visit.grievances.cut_off_nights += 1 }
+  if not kind.wish.is_met_by(booking.site.first.area) { visit.grievances.missed_wish = true }
+
+  // A party that was moved to cheaper ground pays that ground's price.
+  visit.discount += max(booking.rate - kind.price_of(booking.site), 0)
+  Sleep { booking: Booking { ..booking, visit }, impact, kept_awake_by }
+}
+
+pub data Departure { booking: Booking, ending: Ending, paid: Int, review: Review }
+
+// Settles up with a party that leaves on this day. The day after the season's last night counts.
+pub fn check_out(booking: Booking, ending: Ending, day: Int) -> Departure {
+  require day <= booking.party.stay.last + 1
+
+  // Nobody pays more than they were quoted, or pays for a wet sleeping bag.
+  claim result.paid <= booking.rate * booking.party.stay.nights()
+  claim if ending is :soaked { result.paid == 0 }
+
+  nights_slept = max(day - booking.party.stay.first, 0)
+  paid = if ending is :soaked { 0 } else { booking.rate * nights_slept - booking.visit.discount }
+  review = reviews.write_review(booking.party.name, booking.visit.grievances, ending)
+  Departure { booking, ending, paid, review }
+}
+
+// Says how a stay ends after this night, if it does.
+pub fn Sleep.ending(self, night: Night) -> Ending? {
+  if @impact is :flooded { return :soaked }
+  if night == @booking.party.stay.last { :finished } else { none }
+}
+
+pub data Aftermath { sleeps: List<Sleep>, departures: List<Departure> }
+
+// Puts everyone who's in camp through the night, and checks out those who leave in the morning.
+pub fn pass(edit book: Register, night: Night, high_water: HighWater) -> Aftermath {
+  // A party loses its booking only if its stay is over, or it was there when its site flooded.
+  claim every name, before in old book.bookings {
+    if book.bookings.get(name) is some(after) {
+      after == Booking { ..before, visit: after.visit }
+    } else {
+      before.party.stay.last == night
+        or (before.party.stay.includes(night) and high_water.impact(before.site) is :flooded)
+    }
+  }
+
+  claim every name, _ in book.bookings { (old book.bookings).has(name) }
+
+  // Everyone's night is judged against the evening's register, so that a party which leaves in the
+  // morning has still disturbed its neighbors.
+  evening = book
+  var aftermath = Aftermath { sleeps: [], departures: [] }
+  for name, booking in evening.bookings {
+    if not booking.party.stay.includes(night) { continue }
+    slept = sleep(booking, evening, night, high_water)
+    if slept.ending(night) is some(ending) {
+      aftermath.departures.push(check_out(slept.booking, ending, night + 1))
+      book.remove(name)
+    } else {
+      book.set_visit(name, slept.booking.visit)
+    }
+
+    aftermath.sleeps.push(slept)
+  }
+
+  aftermath
+}
