@@ -14,6 +14,10 @@ import ./weather { Night, Surge, Weather, season_nights }
 // It's private, so no screen can give it away.
 data Fate { ground: Ground, weather: Weather, callers: List<List<Party>>, luck: List<Luck> }
 
+pub const duckboard_count = 3
+
+pub data Move { name: Text, from: Site, to: Site, had_pitched: Bool }
+
 pub type Game {
   fate: Fate,
   pub readonly today: Night = 1,
@@ -23,6 +27,7 @@ pub type Game {
   pub readonly register: Register = Register.new(),
   pub readonly reviews: List<Review> = [],
   pub readonly takings: Int = 0,
+  moves_today: List<Move> = [],
   waiting: List<Party> = [],  // Today's callers who haven't had an answer, in order.
 }
 
@@ -33,6 +38,11 @@ pub type Refusal =
   | season_is_over
   | wrong_width(Party)
   | taken(Booking)
+  | no_booking(Text)
+  | already_there(Booking)
+  | no_spare_duckboard
+  | already_boarded(Dip)
+  | not_boarded(Dip)
 
 pub fn Game.new(seed: u32) -> Game {
   var rng = random.new(seed)
@@ -104,12 +114,66 @@ pub fn Game.turn_away(edit self) -> Party {
   @waiting.remove(0)
 }
 
+// Finds a party's booking, however its name is capitalized.
+pub fn Game.booking_of(self, name: Str) -> Booking {
+  claim if succeeds { @register.bookings.get(result.party.name) == result }
+
+  for key, booking in @register.bookings {
+    if key.equals_no_case_ascii(name) { return booking }
+  }
+
+  fail Refusal.no_booking(name)
+}
+
+// A party has pitched its tent once it has slept a night.
+pub fn Game.has_pitched(self, party: Party) -> Bool { party.stay.first < @today }
+
+// Moves a party for the rest of its stay.
+pub fn Game.move(edit self, name: Str, site: Site, seen: Caution?) -> Placing {
+  before = @booking_of(name)
+  if before.site == site { fail Refusal.already_there(before) }
+  if @vet(before.party, site, seen) is some(caution) { return :held_back(caution) }
+
+  var after = Booking { ..before, site }
+  had_pitched = @has_pitched(before.party)
+  if had_pitched {
+    after.visit.grievances.moves_after_pitching += 1
+  } else {
+    after.visit.grievances.moves_before_arrival += 1
+  }
+
+  write_in(edit @register, after)
+  @moves_today.push(Move { name: before.party.name, from: before.site, to: site, had_pitched })
+  :placed(after)
+}
+
+// Ends a booking now. The party pays for any nights that it has slept.
+pub fn Game.cancel(edit self, name: Str) -> Departure {
+  booking = @booking_of(name)
+  departure = night.check_out(booking, :canceled, @today)
+  @register.remove(booking.party.name)
+  @settle(departure)
+  departure
+}
+
+pub fn Game.lay_duckboard(edit self, dip: Dip) {
+  if @duckboards.has(dip) { fail Refusal.already_boarded(dip) }
+  if @duckboards.size >= duckboard_count { fail Refusal.no_spare_duckboard }
+  @duckboards.push(dip)
+}
+
+pub fn Game.lift_duckboard(edit self, dip: Dip) {
+  at = @duckboards.find(dip) else fail Refusal.not_boarded(dip)
+  _ = @duckboards.remove(at)
+}
+
 pub data Report {
   night: Night,
   predicted: Int,
   level: Int,
   surge: Surge,
   water: grid.Trail,
+  moves: List<Move>,
   sleeps: List<Sleep>,
   departures: List<Departure>,
   corrections: List<Correction>,
@@ -137,6 +201,7 @@ pub fn Game.pass_night(edit self) -> Report {
     level,
     surge: tonight.surge,
     water: high_water.water,
+    moves: replace(edit @moves_today, []),
     sleeps: aftermath.sleeps,
     departures: aftermath.departures,
     corrections: survey.read_tidemark(edit @survey, @fate.ground, level),

@@ -130,3 +130,51 @@ test "reviews decide how many call" (seed: u32) {
 
   expect calls == [calls[0], calls[0] + 2, calls[0] + 4]
 }
+
+test "a move costs one star before arrival and two after, and is in that day's report" {
+  var game = booked([], [(party("Ito", :couple, 1, 2), "A"), (party("Kim", :couple, 2, 2), "D")])
+  _ = game.skip_to_morning()
+  expect game.move("ito", site("B"), none) is :placed(_)
+  expect game.move("KIM", site("E"), none) is :placed(_)
+  expect game.skip_to_morning().moves == [
+    Move { name: "Ito", from: site("A"), to: site("B"), had_pitched: true },
+    Move { name: "Kim", from: site("D"), to: site("E"), had_pitched: false },
+  ]
+
+  expect game.stars() == [3, 4]
+  expect game.takings == (70 + 63) + 56  // Ito's second night is cheaper, and Kim's is no dearer.
+  expect game.skip_to_morning().moves.is_empty()
+}
+
+test "a move is vetted like a booking, for the nights that are left" {
+  var game = booked(
+    [480, 400, 465],
+    [(party("Ito", :cyclists, 1, 3), "I"), (party("Kim", :couple, 3, 4), "D")],
+  )
+  _ = game.skip_to_morning()
+  expect game.move("Ito", site("D"), none) fails :taken(_)
+  expect game.move("Ito", site("I"), none) fails :already_there(_)
+  expect game.move("Ito", site("KL"), none) fails :wrong_width(_)
+  expect game.move("Lund", site("K"), none) fails :no_booking("Lund")
+  expect game.move("Ito", site("A"), none) is :held_back(caution)
+    and caution.warnings == [Warning { night: 3, level: 465, impact: :flooded }]
+  expect game.booking_of("Ito").site == site("I")
+}
+
+test "a canceled party pays only for the nights that it slept" {
+  var game = booked([], [(party("Ito", :couple, 1, 4), "A"), (party("Kim", :couple, 5, 6), "A")])
+  _ = game.skip_to_morning()
+  expect game.cancel("Ito").paid == 70 and game.cancel("Kim").paid == 0
+  expect game.takings == 70 and game.stars() == [2, 2] and game.register.bookings.is_empty()
+}
+
+test "there are three duckboards, and one has to be lifted to be used again" {
+  var game = booked([450], [(party("Ito", :couple, 1, 1), "C")])
+  for dip in [1, 2, 6] { game.lay_duckboard(dip) }
+  expect game.lay_duckboard(2) fails :already_boarded(2)
+  expect game.lay_duckboard(3) fails :no_spare_duckboard
+  expect game.lift_duckboard(3) fails :not_boarded(3)
+  game.lift_duckboard(6)
+  game.lay_duckboard(3)
+  expect game.pass_night().sleeps[0].impact == :dry
+}
