@@ -79,6 +79,17 @@ pub fn Game.nights_left(self, party: Party) -> Stay {
 pub data Caution { party: Party, site: Site, warnings: List<Warning> }
 
 pub fn Game.caution(self, party: Party, site: Site) -> Caution {
+  // It lists each night of the stay on which the predicted water floods the site on the survey.
+  claim every tonight in @today..=party.stay.last {
+    if tonight >= party.stay.first {
+      level = @fate.weather.predict(tonight, @today).level()
+      water = @survey.flood(level)
+      if water[site.first.square] is not none or water[site.last.square] is not none {
+        result.warnings.has(Warning { night: tonight, level, impact: :flooded })
+      }
+    }
+  }
+
   nights = @nights_left(party)
   Caution { party, site, warnings: @outlook().warnings(site, nights.first, nights.last) }
 }
@@ -103,6 +114,7 @@ pub fn Game.accept(edit self, site: Site, seen: Caution?) -> Placing {
   party = @caller() else fail Refusal.nobody_is_calling
   if @vet(party, site, seen) is some(caution) { return :held_back(caution) }
 
+  if @register.bookings.has(party.name) { panic("no two callers have the same name") }
   booking = Booking { party, site, rate: party.kind.price_of(site) }
   write_in(edit @register, booking)
   _ = @waiting.remove(0)

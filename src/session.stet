@@ -1,0 +1,114 @@
+// Carries out the player's commands, and remembers the caution that they were last shown.
+import ./commands { Command, Page }
+import ./game { Caution, Game, Placing, Refusal, Report }
+import ./ground { Dip }
+import ./night { Departure }
+import ./parties { Party }
+import ./pitches { Site }
+import ./register { Booking }
+
+// What the player is to be told.
+pub type Reply =
+  | page(Page)
+  | options(Booking)
+  | caution(Caution)
+  | booked(Booking)
+  | moved(Booking)
+  | turned_away(Party)
+  | canceled(Departure)
+  | laid(Dip)
+  | lifted(Dip)
+  | morning(Report)
+  | refused(Refusal)
+  | nothing_to_confirm
+  | goodbye
+
+// `shown` is the caution in the latest reply, if it was one. Only that can be confirmed.
+pub type Session { pub readonly game: Game, shown: Caution? = none }
+
+pub fn Session.new(game: Game) -> Session { Session { game } }
+
+spec fn ends_the_stay(report: Report, booking: Booking) -> Bool {
+  is_flooded = report.water[booking.site.first.square] is not none
+    or report.water[booking.site.last.square] is not none
+  booking.party.stay.last == report.night
+    or (booking.party.stay.includes(report.night) and is_flooded)
+}
+
+pub fn Session.handle(edit self, command: Command) -> Reply {
+  claim @shown == if result is :caution(caution) { caution } else { none }
+
+  // Whatever the command, a party only gets a site if no trouble is predicted there, or the player
+  // is confirming a reply that listed all of it.
+  claim every name, after in @game.register.bookings {
+    ((old @game).register.bookings.get(name) is some(before) and before.site == after.site)
+      or (old @game).caution(after.party, after.site).warnings.is_empty()
+      or (command is :confirm and old @shown == (old @game).caution(after.party, after.site))
+  }
+
+  // A party keeps its site, its nights and its price, unless the player is told that it was moved
+  // or canceled, or the night ends its stay or floods it.
+  claim every name, before in (old @game).register.bookings {
+    (@game.register.bookings.get(name) is some(after)
+        and after == Booking { ..before, visit: after.visit })
+      or (command is :move(_, _) | :confirm
+        and result is :moved(moved)
+        and moved.party == before.party
+        and moved.rate == before.rate)
+      or (command is :cancel(_) and result is :canceled(departure) and departure.booking == before)
+      or (result is :morning(report) and ends_the_stay(report, before))
+  }
+
+  // Looking, being cautioned and being refused all leave the season as it was.
+  claim if result is :page(_) | :options(_) | :caution(_) | :refused(_) | :nothing_to_confirm {
+    identical(@game, old @game)
+  }
+
+  seen = @shown.take()
+  reply = carry_out(edit @game, command, seen) catch refusal { Reply.refused(refusal) }
+  if reply is :caution(caution) { @shown = caution }
+  reply
+}
+
+fn carry_out(edit season: Game, command: Command, seen: Caution?) -> Reply {
+  match command {
+    :look(page) => :page(page)
+    :options(name) => :options(season.booking_of(name))
+    :book(site) => book(edit season, site, none)
+    :move(name, site) => move(edit season, name, site, none)
+    :confirm => {
+      caution = seen else return :nothing_to_confirm
+      if season.caller() == caution.party {
+        book(edit season, caution.site, caution)
+      } else {
+        move(edit season, caution.party.name, caution.site, caution)
+      }
+    }
+    :refuse => :turned_away(season.turn_away())
+    :cancel(name) => :canceled(season.cancel(name))
+    :lay(dip) => {
+      season.lay_duckboard(dip)
+      :laid(dip)
+    }
+    :lift(dip) => {
+      season.lift_duckboard(dip)
+      :lifted(dip)
+    }
+    :night => :morning(season.pass_night())
+    :quit => :goodbye
+  }
+}
+
+fn book(edit season: Game, site: Site, seen: Caution?) -> Reply {
+  match season.accept(site, seen) {
+    :placed(booking) => :booked(booking)
+    :held_back(caution) => :caution(caution)
+  }
+}
+
+fn move(edit season: Game, name: Str, site: Site, seen: Caution?) -> Reply {
+  match season.move(name, site, seen) {
+    :placed(booking) => :moved(booking)
+    :held_back(caution) => :caution(caution)
+  }
+}
