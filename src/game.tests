@@ -3,7 +3,7 @@ import ./weather { NightWeather, Surge }
 
 // A season on the usual ground, perfectly surveyed, in a dead calm. Its tides start at these levels
 // and then stay low. These parties call on the first day.
-fn staged(tides: [Int], callers: [Party]) -> Game {
+pub fn staged(tides: [Int], callers: [Party]) -> Game {
   nights = List.filled_by(season_nights, at => NightWeather {
     tide: tides.get(at) else 400,
     forecast: :calm,
@@ -44,7 +44,7 @@ test "a caution counts the forecast wind" {
 }
 
 // A staged season in which these parties have been booked onto these sites, whatever the cautions.
-fn booked(tides: [Int], guests: [(Party, Str)]) -> Game {
+pub fn booked(tides: [Int], guests: [(Party, Str)]) -> Game {
   var game = staged(tides, guests.map(guest => guest.0))
   for (guest, name) in guests {
     expect game.accept(site(name), game.caution(guest, site(name))) is :placed(_)

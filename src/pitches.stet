@@ -1,11 +1,11 @@
 // The twelve pitches, and the sites that parties take on them.
 import ./grid { Square }
 
-pub table Area | title: Str      | has_sea_view: Bool {
-  strand       | "the Strand"    | true
-  point        | "the Point"     | true
-  hollow       | "the Hollow"    | false
-  field        | "the Top Field" | false
+pub table Area | title: Str | has_sea_view: Bool {
+  strand       | "Strand"   | true
+  point        | "Point"    | true
+  hollow       | "Hollow"   | false
+  field        | "Field"    | false
 }
 
 // An area's pitches are listed as they stand, side by side. The price is in pounds for a night.

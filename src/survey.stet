@@ -55,6 +55,12 @@ pub fn Outlook.high_water(self, night: Night) -> HighWater {
 
 pub fn Outlook.impact(self, site: Site, night: Night) -> Impact { @high_water(night).impact(site) }
 
+// Whether a site would be dry and within reach if there were a duckboard on every dip.
+pub fn Outlook.can_be_bridged(self, site: Site, night: Night) -> Bool {
+  every_dip = ground.surfaces.filter_map(surface => if surface is :dip(dip) { dip } else { none })
+  @survey.high_water(@level(night), every_dip).impact(site) is :dry
+}
+
 // A night on which a site is predicted to be cut off or flooded.
 pub data Warning { night: Night, level: Int, impact: Impact }
 

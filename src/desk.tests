@@ -1,0 +1,73 @@
+import ./fixtures { party, site }
+import ./game { booked, staged }
+
+test "a call shows each free site, night by night" {
+  callers = [party("Kim", :surfers, 2, 2), party("Ito", :couple, 1, 4)]
+  var season = staged([400, 450, 482, 505], callers)
+  _ = season.accept(site("J"), none)
+  expect next_business(season) == """
+    Ring ring! Ito (a couple) would like one pitch for nights 1-4.
+    They hope for a sea view. They sleep lightly, and won't like wading.
+                  night     1     2     3     4  floods
+                  water  4.00  4.50  4.82  5.05   above
+      A  Strand    £280   dry   cut FLOOD FLOOD    4.60  their wish
+      B  Strand    £252   dry   cut FLOOD FLOOD    4.70  their wish
+      C  Strand    £224   dry   cut  deep FLOOD    4.85  their wish
+      D  Point     £224   dry   cut   cut  deep    5.25  their wish
+      E  Point     £252   dry   cut   cut  deep    5.10  their wish
+      F  Hollow    £168   dry   dry   cut FLOOD    5.00
+      G  Hollow    £168   dry   dry   cut FLOOD    5.00
+      H  Hollow    £168   dry   dry   cut FLOOD    5.00
+      I  Field      £84   dry   dry   dry   dry    6.10  Kim is loud
+      K  Field      £84   dry   dry   dry   dry    6.10  Kim is loud
+      L  Field      £84   dry   dry   dry   dry    6.10
+    Type `book SITE` or `refuse`.
+
+    """
+}
+
+test "a caution prints every night of trouble" {
+  ito = party("Ito", :couple, 1, 4)
+  expect caution(staged([490, 400, 450, 486], [ito]).caution(ito, site("C"))) == """
+    Wait! There's trouble predicted for Ito:
+      night 1: C FLOODS, with the water at 4.90 m
+      night 3: C is cut off, with the water at 4.50 m
+      night 4: C FLOODS, with the water at 4.86 m
+    Type `yes` to go ahead anyway. Anything else leaves things as they are.
+
+    """
+}
+
+test "a move is offered for the nights that are left, at no more than the quoted price" {
+  var season =
+    booked([], [(party("Ito", :family, 1, 2), "FG"), (party("Kim", :surfers, 2, 2), "K")])
+  _ = season.pass_night()
+  expect options(season, season.booking_of("Ito")) == """
+    Ito (a family) has FG. A move would cost two stars.
+                  night     2  floods
+                  water  4.00   above
+      AB Strand     £60   dry    4.60
+      BC Strand     £60   dry    4.70
+      DE Point      £60   dry    5.10
+      GH Hollow     £60   dry    5.00  their wish
+      IJ Field      £30   dry    6.10  Kim is loud
+
+    """
+}
+
+test "a full campground says so" {
+  season = booked([], ["BC", "DE", "GH", "JK"].map(name => (party(name, :family, 1, 1), name)))
+  expect free_sites(season, party("Ito", :family, 1, 2), none)
+    == "No site is free for all of those nights.\n"
+}
+
+test "the evening warns of trouble in the next three nights" {
+  season = booked([400, 450, 490, 490], [(party("Ito", :couple, 1, 4), "C")])
+  expect next_business(season) == """
+    The telephone is quiet. Tonight: tide 4.00 m, calm, so about 4.00 m.
+      ! Ito, night 2: C is cut off, with the water at 4.50 m
+      ! Ito, night 3: C FLOODS, with the water at 4.90 m
+    Type `night` when you're ready.
+
+    """
+}
