@@ -1,0 +1,56 @@
+import ./fixtures { party }
+import ./game { booked }
+
+fn busy_season() -> Game {
+  var season = booked(
+    [462, 490],
+    [(party("Underhill", :family, 1, 2), "BC"), (party("Kim", :surfers, 1, 1), "D")],
+  )
+  season.lay_duckboard(3)
+  season
+}
+
+test "the map shows tonight's water, tents and duckboards" {
+  lines = map(busy_season()).lines()
+  expect lines[3] == `~~~~~~~ [ A ]  [/B\]  [/C\]  ^   ^ ~~~~~~~ ^   ^  [/D\]  [ E ] ~~~~~~~`
+  expect lines[4] == `~~~~~~~~~4.60~  4.70   4.85    ^   ~~~~~~~   ^     5.25   5.10 ~~~~~~~`
+  expect lines[5] == `~~~~~~~...1......2...===3=== ^   ^ ~~~~~~~ ^   ^ ...4......5...~~~~~~~`
+  expect lines[14] == `   ^     6.10   6.10   6.10   6.10    ^      ^     4.35   4.35   4.35`
+}
+
+test "the tide table names the pitches that will flood, and forecasts three nights' wind" {
+  expect tides(busy_season()).lines()[..5] == [
+    "night  tide  wind         water",
+    "    1  4.62  calm          4.62 ################## floods A",
+    "    2  4.90  calm          4.90 ######################## floods ABC",
+    "    3  4.00  calm          4.00 ######",
+    "    4  4.00  ?             4.00 ######",
+  ]
+}
+
+test "the list of pitches allows for the duckboards" {
+  lines = pitch_list(busy_season()).lines()
+  expect lines[2] == "B Strand     £45           4.30          4.70"
+  expect lines[3] == "C Strand     £40           4.80          4.85"
+  expect lines.last() == "Duckboards: on 3, and 2 spare."
+}
+
+test "the chart shows who holds each pitch on each night" {
+  lines = bookings(busy_season()).lines()
+  expect lines[0].starts_with("night 1    2    3 ")
+  expect lines[3].starts_with("    C Unde Unde . ") and lines[4].starts_with("    D Kim  .    . ")
+  expect lines[13..] == [
+    "Underhill a family     BC nights 1-2    £85 a night  will FLOOD",
+    "Kim       surfers      D  night 1       £32 a night  will be cut off",
+  ]
+}
+
+test "the reviews are listed under the rating" {
+  var season = busy_season()
+  _ = season.cancel("Kim")
+  expect latest_reviews(season) == """
+    Your rating is 2.9 stars. The higher it is, the more people call.
+    Kim       **... "They canceled on us."
+
+    """
+}
