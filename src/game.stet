@@ -192,7 +192,7 @@ pub data Report {
 }
 
 fn Game.settle(edit self, departure: Departure) {
-  @takings += departure.paid
+  @takings += departure.paid - departure.damages
   @reviews.push(departure.review)
 }
 

@@ -79,7 +79,7 @@ test "a flood sends home those who are there, and keeps the bookings of those wh
     booked([400, 465], [(party("Ito", :couple, 1, 3), "A"), (party("Kim", :couple, 4, 5), "A")])
   _ = game.skip_to_morning()
   expect game.skip_to_morning().departures.map(each => each.ending) == [:soaked]
-  expect game.takings == 0 and game.stars() == [1] and game.register.bookings.keys() == ["Kim"]
+  expect game.takings == -100 and game.stars() == [1] and game.register.bookings.keys() == ["Kim"]
 }
 
 test "the wind floods a pitch that was predicted to be dry" {

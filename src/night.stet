@@ -35,7 +35,11 @@ pub fn sleep(booking: Booking, book: Register, night: Night, high_water: HighWat
   Sleep { booking: Booking { ..booking, visit }, impact, kept_awake_by }
 }
 
-pub data Departure { booking: Booking, ending: Ending, paid: Int, review: Review }
+// The pounds that it costs to replace the gear on one flooded pitch.
+pub const damages_per_pitch = 100
+
+// The party pays `paid`, and the campground pays it `damages`.
+pub data Departure { booking: Booking, ending: Ending, paid: Int, damages: Int, review: Review }
 
 // Settles up with a party that leaves on this day. The day after the season's last night counts.
 pub fn check_out(booking: Booking, ending: Ending, day: Int) -> Departure {
@@ -47,8 +51,9 @@ pub fn check_out(booking: Booking, ending: Ending, day: Int) -> Departure {
 
   nights_slept = max(day - booking.party.stay.first, 0)
   paid = if ending is :soaked { 0 } else { booking.rate * nights_slept - booking.visit.discount }
+  damages = if ending is :soaked { damages_per_pitch * booking.party.kind.width } else { 0 }
   review = reviews.write_review(booking.party.name, booking.visit.grievances, ending)
-  Departure { booking, ending, paid, review }
+  Departure { booking, ending, paid, damages, review }
 }
 
 // Says how a stay ends after this night, if it does.

@@ -99,7 +99,7 @@ pub fn departure(left: Departure) -> List<Text> {
   how = match left.ending {
     :finished => "{name} leaves, and pays {pounds(left.paid)}."
     :canceled => "{name} is canceled, and pays {pounds(left.paid)}."
-    :soaked => "{name} squelches off, and pays nothing."
+    :soaked => "{name} squelches off, with {pounds(left.damages)} of yours for new gear."
   }
 
   [how, "  {wording.review(left.review)}"]

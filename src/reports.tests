@@ -1,5 +1,6 @@
 import ./fixtures { party, site }
 import ./game { booked }
+import ./wardens { Style, play }
 
 test "a report covers moves, cut paths, noise and wet sleeping bags" {
   var season = booked(
@@ -24,7 +25,7 @@ test "a report covers moves, cut paths, noise and wet sleeping bags" {
       Cut off: Kim on D waded home quite happily.
       Cut off: Lund on E was marooned until the ebb.
       Noise: Lund on E was kept awake by Kim.
-    Ito squelches off, and pays nothing.
+    Ito squelches off, with £100 of yours for new gear.
       *.... "Woke up afloat. There was a crab in my sleeping bag."
     Kim leaves, and pays £24.
       **... "We spent our holiday carrying a tent. We'd hoped for a different spot."
@@ -40,4 +41,15 @@ test "a night without trouble says so" {
 test "the lease is paid only if the takings reach it" {
   expect verdict((lease - 1) * 100 / lease).contains("won't cover")
   expect verdict(100).contains("is paid")
+}
+
+fn leases_paid_in_twenty_seasons(style: Style) -> Int {
+  List.filled_by(20, seed => play(style, u32(seed))).count(season => season.takings >= lease)
+}
+
+test "care usually pays the lease, and no simple habit does" {
+  expect leases_paid_in_twenty_seasons(:careful) >= 14
+  expect leases_paid_in_twenty_seasons(:cautious) <= 4
+  expect leases_paid_in_twenty_seasons(:greedy) <= 4
+  expect leases_paid_in_twenty_seasons(:timid) == 0
 }

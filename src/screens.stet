@@ -8,6 +8,7 @@ import ./reports
 import ./session { Reply }
 import ./wording { pounds, screen }
 import ./weather
+import ./night
 
 const help = """
   book SITE       give the caller a site, such as C, or FG for two pitches
@@ -41,7 +42,8 @@ const rules = """
     1   if they spend any night without what they hoped for
     1   for a move before their first night, and 2 for a move after it
     3   for being canceled
-  A flooded party leaves at once, pays nothing and gives one star.
+  A flooded party leaves at once, pays nothing and gives one star, and you pay
+  {pounds(night.damages_per_pitch)} a pitch to replace its gear.
   The better your last ten reviews, the more people call.
 
   """

@@ -5,7 +5,9 @@ import ./weather { Prediction }
 
 pub fn meters(centimeters: Int) -> Text { "{centimeters / 100}.{(centimeters % 100).zero_pad(2)}" }
 
-pub fn pounds(amount: Int) -> Text { "£{amount.with_commas()}" }
+pub fn pounds(amount: Int) -> Text {
+  "{if amount < 0 { "-" } else { "" }}£{amount.abs().with_commas()}"
+}
 
 pub fn rating(tenths: Rating) -> Text { "{tenths / 10}.{tenths % 10} stars" }
 
@@ -26,4 +28,5 @@ pub fn prediction(predicted: Prediction) -> Text {
 pub fn screen(lines: [Text]) -> Text { lines.map(line => "{line.trim_end()}\n").join("") }
 
 expect meters(405) == "4.05" and pounds(1200) == "£1,200" and rating(38) == "3.8 stars"
+expect pounds(-100) == "-£100"
 expect review(Review { name: "Ito", stars: 3, remark: "Fine." }) == "***.. \"Fine.\""
