@@ -1,0 +1,115 @@
+// These tests play whole seasons at random, and keep their own books from what each reply says.
+import random
+import ./commands { parse }
+import ./session { Session }
+import ./pitches
+
+// A line that has a fair chance of doing something.
+fn random_line(season: Game, edit rng: random.Rng) -> Text {
+  width = 1 + rng.below(2)
+  site = rng.choice(pitches.sites_of_width(width))?.name() else panic("there are sites")
+  name = rng.choice(season.register.bookings.keys()) else "Nobody"
+  match rng.below(24) {
+    0..=6 => "book {site}"
+    7..=11 => "yes"
+    12 => "refuse"
+    13..=14 => "move {name} {site}"
+    15 => if rng.chance(0.3) { "cancel {name}" } else { "move {name}" }
+    16 => "lay {rng.between(1, 12)}"
+    17 => "lift {rng.choice(season.duckboards) else 1}"
+    18..=19 => Page.all[rng.below(Page.all.size)].name
+    else => "night"
+  }
+}
+
+// A party, as the test has it in its books. `ground` is the letters of its pitches.
+data Guest { ground: Text, first: Int, last: Int, percent: Int, quote: Int, owes: Int = 0 }
+
+table list_price(letter: u8) -> Int {
+  'A'        => 50
+  'B' or 'E' => 45
+  'C' or 'D' => 40
+  'F'..='H'  => 30
+  else       => 15
+}
+
+fn price(letters: Str, percent: Int) -> Int { letters.bytes.sum(list_price) * percent / 100 }
+
+data Books { guests: Map<Text, Guest> = Map(), takings: Int = 0 }
+
+fn Books.note(edit self, reply: Reply) {
+  match reply {
+    :booked(booking) => {
+      (party, letters) = (booking.party, booking.site.name())
+      expect not @guests.has(party.name)
+      @guests[party.name] = Guest {
+        ground: letters,
+        first: party.stay.first,
+        last: party.stay.last,
+        percent: party.kind.percent,
+        quote: price(letters, party.kind.percent),
+      }
+    }
+    :moved(booking) => @guests[booking.party.name].ground = booking.site.name()
+    :canceled(departure) => {
+      guest = @guests.swap_remove(departure.booking.party.name) else panic("it was booked")
+      @takings += guest.owes
+    }
+    :morning(report) => @note_night(report)
+    else => {}
+  }
+}
+
+fn Books.note_night(edit self, report: game.Report) {
+  var occupied = Set<u8>()
+  for name in @guests.keys() {
+    edit guest = @guests[name]
+    if not guest.first <= report.night <= guest.last { continue }
+    for letter in guest.ground.bytes {
+      expect not occupied.has(letter)
+      occupied.add(letter)
+    }
+
+    guest.owes += min(guest.quote, price(guest.ground, guest.percent))
+    is_soaked = pitches.Pitch.all.any(
+      pitch => guest.ground.contains(pitch.letter()) and report.water[pitch.square] is not none
+    )
+    if is_soaked or guest.last == report.night {
+      @takings += if is_soaked { -100 * guest.ground.size } else { guest.owes }
+      _ = @guests.swap_remove(name)
+    }
+  }
+}
+
+// The nights of a new booking's stay on which the tide table lists one of its pitches as flooding.
+fn floods_in_tide_table(season: Game, booking: Booking) -> List<Int> {
+  pages.tides(season).lines()[1..].filter_map(line => {
+    tonight = line.words().first()?.to_int() else panic("a row starts with its night")
+    flooded = try line.cut_text(" floods ").1
+    is_hit = booking.site.name().bytes.any(letter => flooded.has(letter))
+    if is_hit and booking.party.stay.includes(tonight) { tonight } else { none }
+  })
+}
+
+test "in any season, the books balance and every flood was on the screen before" (seed: u32) {
+  set_time_limit(120s)
+  var rng = random.new(seed), playing = Session.new(Game.new(seed)), books = Books {}
+  var last_screen = opening(playing.game, seed)
+  while not playing.game.is_over {
+    reply = playing.handle(parse(random_line(playing.game, edit rng)))
+    if reply is :booked(booking) | :moved(booking) {
+      for tonight in floods_in_tide_table(playing.game, booking) {
+        expect last_screen.contains("night {tonight}: {booking.site.name()} FLOODS")
+      }
+    }
+
+    books.note(reply)
+    expect playing.game.takings == books.takings
+    expect playing.game.register.bookings.size == books.guests.size
+    expect playing.game.duckboards.size <= 3
+    last_screen = show(reply, playing.game)
+    expect last_screen.ends_with("\n")
+  }
+
+  expect books.guests.is_empty()
+}
