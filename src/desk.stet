@@ -19,13 +19,13 @@ fn call(season: Game, party: Party) -> Text {
   habit = match kind.habit {
     :loud => "They're loud"
     :light_sleeper => "They sleep lightly"
-    :sound_sleeper => "They sleep through anything"
+    :sound_sleeper => "They sleep soundly"
   }
 
   wading = if kind.wades { "don't mind wading" } else { "won't like wading" }
   screen([
     "Ring ring! {party.name} ({kind.title}) would like {needs} for {wording.nights(party.stay)}.",
-    "They hope for {kind.wish.title}. {habit}, and {wading}.",
+    "{kind.wish.request} {habit}, and {wading}.",
   ])
     + free_sites(season, party, none)
     + "Type `book SITE` or `refuse`.\n"
@@ -97,7 +97,7 @@ pub fn caution(given: Caution) -> Text {
   screen(
     ["Wait! There's trouble predicted for {given.party.name}:"]
       + given.warnings.map(warning => "  {warning_line(given.site, warning)}")
-      + ["Type `yes` to go ahead anyway. Anything else leaves things as they are."]
+      + ["Type `yes` to go ahead anyway, or `no` to think again."]
   )
 }
 

@@ -33,7 +33,7 @@ test "a caution prints every night of trouble" {
       night 1: C FLOODS, with the water at 4.90 m
       night 3: C is cut off, with the water at 4.50 m
       night 4: C FLOODS, with the water at 4.86 m
-    Type `yes` to go ahead anyway. Anything else leaves things as they are.
+    Type `yes` to go ahead anyway, or `no` to think again.
 
     """
 }

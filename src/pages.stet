@@ -124,9 +124,9 @@ pub fn bookings(season: Game) -> Text {
     row.add("{wording.nights(party.stay).pad_end(13)}{pounds(booking.rate).pad_start(4)} a night")
     warnings = season.caution(party, booking.site).warnings
     if warnings.any(warning => warning.impact is :flooded) {
-      row.add("  will FLOOD")
+      row.add("  FLOOD predicted")
     } else if not warnings.is_empty() {
-      row.add("  will be cut off")
+      row.add("  cut path predicted")
     }
 
     lines.push(row)

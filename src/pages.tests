@@ -40,8 +40,8 @@ test "the chart shows who holds each pitch on each night" {
   expect lines[0].starts_with("night 1    2    3 ")
   expect lines[3].starts_with("    C Unde Unde . ") and lines[4].starts_with("    D Kim  .    . ")
   expect lines[13..] == [
-    "Underhill a family     BC nights 1-2    £85 a night  will FLOOD",
-    "Kim       surfers      D  night 1       £32 a night  will be cut off",
+    "Underhill a family     BC nights 1-2    £85 a night  FLOOD predicted",
+    "Kim       surfers      D  night 1       £32 a night  cut path predicted",
   ]
 }
 

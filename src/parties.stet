@@ -3,10 +3,10 @@ import random
 import ./pitches { Area, Site }
 import ./weather { Night, season_nights }
 
-pub table Wish | title: Str {
-  sea_view     | "a sea view"
-  shelter      | "the shelter of the Hollow"
-  nothing      | "nothing special"
+pub table Wish | request: Str {
+  sea_view     | "They hope for a sea view."
+  shelter      | "They hope for the Hollow."
+  nothing      | "Anywhere will do."
 }
 
 pub fn Wish.is_met_by(self, area: Area) -> Bool {

@@ -87,7 +87,7 @@ const cut_off_remarks: List<Text> = [
 
 const happy_remarks: List<Text> = [
   "Fell asleep to the waves. Perfect.",
-  "Dry socks all the way through!",
+  "Best brew we ever had.",
   "Curlews at dawn, stars at night.",
   "The warden really knows the tides.",
   "Sand in everything, and we loved it.",

@@ -6,6 +6,7 @@ fn weather_for(seed: u32) -> Weather {
 test "a season opens on low tides, and its second spring tide is the higher" (seed: u32) {
   tides = weather_for(seed).nights.map(night => night.tide)
   expect tides[0] < 420
+  expect tides.all(tide => tide >= 370)  // The tide table's bars start there.
   expect tides[..15].max() is some(first) and 470 <= first <= 480
   expect tides[15..].max() is some(second) and 485 <= second <= 495
 }
