@@ -11,6 +11,29 @@
 2. The sea floods only low ground that it can reach through other flooded ground.
 3. Before I accept a booking, I see any flooding that's predicted during the stay.
 4. A party keeps its pitch until it leaves, unless I move it, I cancel it or the sea drives it out.
-5. Nobody pays more than they were quoted, and nobody pays for a stay that ended in a wet sleeping bag.
+5. Nobody pays more than they were quoted, or pays for a stay that ended in a wet sleeping bag.
 6. Trouble never improves a review, and better reviews never bring fewer calls.
 7. Looking things up, or a command that's refused, never changes the season.
+
+## Other rules
+- Water covers ground that's strictly below it, and doesn't cross corners. There's one high water a
+  night.
+- Without duckboards, a pitch's path is cut at a lower tide than floods the pitch.
+- Guests walk only on paths. A duckboard bridges one dip in up to 40 cm of water, and holds no water
+  back. Laying and lifting are free, and predictions assume that duckboards stay where they are.
+- The wind is forecast for three nights, and about one forecast in five is off by a step. Beyond
+  that, the prediction is the tide table alone.
+- A surveyed height is up to 12 cm out, and is corrected when a night's water contradicts it.
+- Every call has to be answered before the night. A party holds one site for its whole stay.
+- Each kind of party pays its own share of the list price, from 60% to 140%, as it leaves.
+- A move is cautioned like a booking, and lasts for the rest of the stay. A moved party pays the
+  lower of its quote and the new site's price for each night there.
+- Another command withdraws a caution. A line that can't be read as a command doesn't.
+- A canceled party pays for the nights that it slept. A flooded party leaves in the morning, and the
+  campground pays it £100 a pitch, so the takings can be negative.
+- Reviews start at five stars, and lose those that the game's `rules` page lists, down to one.
+- Noise carries only to the pitch next door in the same area.
+- The rating is the average of the last ten reviews, with three-star ones filling any gap. A day
+  brings up to five calls, and on average half a call fewer than the rating has stars.
+- The game exits with 0 at the season's end, on `quit` or when its input ends, with 1 if it can't
+  read or write, and with 2 for a bad option.
