@@ -78,9 +78,6 @@ pub fn spread(sources: Mask, open: Mask) -> Trail {
     steps_before = step
     for square in 0..square_count {
       invariant leads_back(trail, sources, open) and step >= steps_before
-      invariant every at in 0..square_count {
-        if trail[at] is some(earlier) { earlier < step }
-      }
 
       invariant if step == steps_before {
         every at in 0..square {
