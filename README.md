@@ -36,7 +36,7 @@ say. Before that you can `lay 3` a duckboard, `move Drake DE` or look at the `ma
 - A bill is never more than the booked rate for the whole stay, and a flooded party's is nothing.
   The exact bills, and adding them up, are only tested.
 - More trouble never earns more stars, and a higher rating never brings fewer calls for the same
-  luck. Counting the trouble, and averaging the reviews, are only tested.
+  luck. Counting the trouble, and getting from the reviews to the day's callers, are only tested.
 - Looking something up, being cautioned or being refused leaves the season as it was.
 
 ## What's only tested

@@ -198,6 +198,13 @@ fn Game.settle(edit self, departure: Departure) {
 
 // Lets the tide come in, and opens the next day.
 pub fn Game.pass_night(edit self) -> Report {
+  // The night's water is the flood of the real ground, at the level that the sea really reached.
+  claim if succeeds {
+    result.night == old @today
+      and result.level == @fate.weather.on(old @today).level()
+      and result.water == @fate.ground.flood(result.level)
+  }
+
   if @is_over { fail Refusal.season_is_over }
   if @caller() is some(party) { fail Refusal.still_calling(party) }
 

@@ -78,6 +78,11 @@ pub fn pass(edit book: Register, night: Night, high_water: HighWater) -> Afterma
 
   claim every name, _ in book.bookings { (old book.bookings).has(name) }
 
+  // Nobody whose site flooded is charged.
+  claim every departure in result.departures {
+    if high_water.impact(departure.booking.site) is :flooded { departure.paid == 0 }
+  }
+
   // Everyone's night is judged against the evening's register, so that a party which leaves in the
   // morning has still disturbed its neighbors.
   evening = book

@@ -64,6 +64,8 @@ pub fn Session.handle(edit self, command: Command) -> Reply {
     identical(@game, old @game)
   }
 
+  claim if command is :look(_) | :options(_) { identical(@game, old @game) }
+
   seen = @shown.take()
   reply = carry_out(edit @game, command, seen) catch refusal { Reply.refused(refusal) }
   if reply is :caution(caution) { @shown = caution }
