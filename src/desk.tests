@@ -14,7 +14,7 @@ test "a call shows each free site, night by night" {
       B  Strand    £252   dry   cut FLOOD FLOOD    4.70  their wish
       C  Strand    £224   dry   cut  deep FLOOD    4.85  their wish
       D  Point     £224   dry   cut   cut  deep    5.25  their wish
-      E  Point     £252   dry   cut   cut  deep    5.10  their wish
+      E  Point     £252   dry   cut  deep  deep    5.10  their wish
       F  Hollow    £168   dry   dry   cut FLOOD    5.00
       G  Hollow    £168   dry   dry   cut FLOOD    5.00
       H  Hollow    £168   dry   dry   cut FLOOD    5.00

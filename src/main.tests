@@ -51,3 +51,65 @@ test "a bad seed is refused" with scenarios {
     expect run_command(each("--seed x", "--seed -1", "--seed 4294967296")).exit_code == 2
   })
 }
+
+// What the game prints in reply to the last line of this input.
+fn last_reply(seed: Int, earlier: Str, line: Str) -> Text {
+  transcript(seed, "{earlier}{line}\n").trim_prefix(transcript(seed, earlier))
+}
+
+test "a path that needs four duckboards is deep, before and after three are laid" with scenarios {
+  with_tool(() => {
+    expect transcript(5119, "").ends_with("""
+                    night     2     3     4     5     6     7  floods
+                    water  4.33  4.14  4.25  4.43  4.59  4.72   above
+        AB Strand    £570   cut   cut   cut   cut FLOOD FLOOD    4.56
+        BC Strand    £510   cut   dry   cut   cut FLOOD FLOOD    4.56
+        DE Point     £510   dry   dry   dry   dry   cut  deep    5.20
+        FG Hollow    £360   dry   dry   dry   dry   dry   cut    5.05  their wish
+        GH Hollow    £360   dry   dry   dry   dry   dry   cut    5.05  their wish
+        IJ Field     £180   dry   dry   dry   dry   dry   dry    5.90
+        JK Field     £180   dry   dry   dry   dry   dry   dry    5.90
+        KL Field     £180   dry   dry   dry   dry   dry   dry    6.07
+      Type `book SITE` or `refuse`.
+
+      """)
+
+    expect last_reply(5119, "lay 4\nlay 6\nlay 7\n", "call")
+      .contains("DE Point     £510   dry   dry   dry   dry   dry  deep    5.20")
+  })
+}
+
+test "a path that needs exactly three duckboards is cut, wherever they lie now" with scenarios {
+  with_tool(() => {
+    expect last_reply(3031, each("", "lay 1\nlay 2\nlay 3\n"), "call").contains("""
+        D  Point     £192   dry   dry   dry   cut   cut   cut    5.26  their wish
+        E  Point     £216   dry   dry   dry   cut   cut  deep    5.23  their wish
+      """)
+  })
+}
+
+test "the table for a move counts the duckboards too" with scenarios {
+  with_tool(() => {
+    expect last_reply(3031, "book I\n", "move Farah").contains("""
+        D  Point      £72   dry   dry   dry   cut   cut   cut    5.26  their wish
+        E  Point      £72   dry   dry   dry   cut   cut  deep    5.23  their wish
+      """)
+  })
+}
+
+test "a deep night is cautioned like a cut one, and can still be booked" with scenarios {
+  with_tool(() => {
+    expect transcript(1676, "").contains("DE Point     £255   dry   dry   dry   cut  deep    5.10")
+    expect last_reply(1676, "", "book DE") == """
+      Wait! There's trouble predicted for Novak:
+        night 5: DE is cut off, with the water at 4.49 m
+        night 6: DE is cut off, with the water at 4.65 m
+      Type `yes` to go ahead anyway, or `no` to think again.
+
+
+      """
+
+    expect last_reply(1676, "book DE\n", "yes")
+      .starts_with("Booked: Novak has DE for nights 2-6, at £255.")
+  })
+}
