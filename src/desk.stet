@@ -1,5 +1,6 @@
 // What the player sees at the desk: a call, a caution, and the evening's outlook.
 import ./game { Caution, Game }
+import ./ground { Dip, duckboard_count }
 import ./parties { Party }
 import ./pitches { Site }
 import ./register { Booking }
@@ -67,6 +68,28 @@ fn free_sites(season: Game, party: Party, held: Booking?) -> Text {
 }
 
 fn night_mark(outlook: Outlook, site: Site, night: Night) -> Str {
+  claim result is "dry" | "cut" | "deep" | "FLOOD"
+  claim (result == "dry") == (outlook.impact(site, night) is :dry)
+  claim (result == "FLOOD") == (outlook.impact(site, night) is :flooded)
+
+  // When a night shows `cut`, the duckboards can be laid so that it shows `dry`.
+  claim if result == "cut" {
+    any duckboards: List<Dip> {
+      duckboards.size <= duckboard_count
+        and Outlook { ..outlook, duckboards }.impact(site, night) is :dry
+    }
+  }
+
+  // When a night shows `deep`, no way of laying them makes it show `dry`.
+  claim if result == "deep" {
+    every duckboards: List<Dip> {
+      if duckboards.size <= duckboard_count
+          and Outlook { ..outlook, duckboards }.impact(site, night) returns impact {
+        impact is not :dry
+      }
+    }
+  }
+
   match outlook.impact(site, night) {
     :dry => "dry"
     :cut_off => if outlook.can_be_bridged(site, night) { "cut" } else { "deep" }

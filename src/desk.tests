@@ -1,3 +1,4 @@
+import random
 import ./fixtures { party, site }
 import ./game { booked, staged }
 
@@ -70,4 +71,38 @@ test "the evening warns of trouble in the next three nights" {
     Type `night` when you're ready.
 
     """
+}
+
+// The season with its duckboards in each place that the game lets the player leave them.
+fn each_way_of_laying(season: Game, from: Int = 1) -> List<Game> {
+  var seasons: List<Game> = [season]
+  for dip in from..=12 {
+    var next = season
+    next.lay_duckboard(dip) catch :no_spare_duckboard { break }
+    seasons.append(each_way_of_laying(next, dip + 1))
+  }
+
+  seasons
+}
+
+test "in any season, a path shows cut just when some way of laying the duckboards makes it dry" (
+  seed: u32,
+) {
+  set_time_limit(120s)
+  seasons = each_way_of_laying(Game.new(seed))
+  expect seasons.size == 1 + 12 + 66 + 220
+  var rng = random.new(seed)
+  shown = seasons[rng.below(seasons.size)]
+  outlooks = seasons.map(season => season.outlook())
+  for tonight in 1..=weather.season_nights {
+    high_waters = outlooks.map(outlook => outlook.high_water(tonight))
+    for kind in [parties.Kind.couple, :family] {
+      for row in free_sites(shown, party("Ito", kind, tonight, tonight), none).lines()[2..] {
+        [name, _, _, mark, ..] = row.words().list() else panic("a row has a mark")
+        offered = site(name)
+        can_be_dry = high_waters.any(high_water => high_water.impact(offered) is :dry)
+        expect can_be_dry == (mark is "dry" | "cut")
+      }
+    }
+  }
 }

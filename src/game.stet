@@ -14,8 +14,6 @@ import ./weather { Night, Surge, Weather, season_nights }
 // It's private, so no screen can give it away.
 data Fate { ground: Ground, weather: Weather, callers: List<List<Party>>, luck: List<Luck> }
 
-pub const duckboard_count = 3
-
 pub data Move { name: Text, from: Site, to: Site, had_pitched: Bool }
 
 pub type Game {
@@ -170,7 +168,7 @@ pub fn Game.cancel(edit self, name: Str) -> Departure {
 
 pub fn Game.lay_duckboard(edit self, dip: Dip) {
   if @duckboards.has(dip) { fail Refusal.already_boarded(dip) }
-  if @duckboards.size >= duckboard_count { fail Refusal.no_spare_duckboard }
+  if @duckboards.size >= ground.duckboard_count { fail Refusal.no_spare_duckboard }
   @duckboards.push(dip)
 }
 

@@ -68,6 +68,7 @@ table usual_height(surface: Surface) -> Int {
 // The winter's storms leave each dip and pitch up to this much higher or lower than usual.
 const sand_drift = 12
 
+pub const duckboard_count = 3
 pub const duckboard_height = 40
 
 // A height for each square. The real ground is one of these, and the player's survey is another.

@@ -93,7 +93,7 @@ pub fn pitch_list(season: Game) -> Text {
 
 pub fn duckboards(season: Game) -> Text {
   laid = season.duckboards.sorted().map(dip => "{dip}")
-  spare = game.duckboard_count - laid.size
+  spare = ground.duckboard_count - laid.size
   if laid.is_empty() { return "Duckboards: {spare} spare." }
   "Duckboards: on {laid.join(" ")}, and {spare} spare."
 }
