@@ -128,6 +128,10 @@ pub type Impact = dry | cut_off | flooded
 // The campground at high water.
 pub type HighWater { pub readonly water: Trail, walkable: Trail }
 
+fn Ground.is_shallow(self, square: Square, level: Int) -> Bool {
+  level <= @heights[square] + duckboard_height
+}
+
 // Duckboards let guests walk over shallow water. They don't hold the water back.
 pub fn Ground.high_water(self, level: Int, duckboards: [Dip]) -> HighWater {
   claim result.water == @flood(level)
@@ -135,8 +139,7 @@ pub fn Ground.high_water(self, level: Int, duckboards: [Dip]) -> HighWater {
   water = @flood(level)
   passable = grid.mask(square => match surfaces[square] {
     :gate | :path => water[square] is none
-    :dip(dip) => water[square] is none
-      or (duckboards.has(dip) and level <= @heights[square] + duckboard_height)
+    :dip(dip) => water[square] is none or (duckboards.has(dip) and @is_shallow(square, level))
     :sea | :dune | :marsh | :pitch(_) => false
   })
 
@@ -152,4 +155,98 @@ pub fn HighWater.impact(self, site: Site) -> Impact {
   if @is_wet(site.first.square) or @is_wet(site.last.square) { return :flooded }
   has_path = site.pitches().all(pitch => grid.way_in(@walkable, pitch.square) is not none)
   if has_path { :dry } else { :cut_off }
+}
+
+// Whether some way of laying the duckboards would leave a site dry and within reach.
+pub fn Ground.can_be_bridged(self, site: Site, level: Int) -> Bool {
+  claim if result {
+    any laid: List<Dip> {
+      laid.size <= duckboard_count and @high_water(level, laid).impact(site) is :dry
+    }
+  }
+
+  claim every laid: List<Dip> {
+    if laid.size <= duckboard_count and @high_water(level, laid) returns bridged {
+      result or bridged.impact(site) is not :dry
+    }
+  }
+
+  dips = @shallow_dips(level)
+  ways = layouts(dips, duckboard_count)
+  prove every laid: [Dip] {
+    every way in ways {
+      if agree_on(dips, way, laid)
+          and @high_water(level, way) returns these
+          and @high_water(level, laid) returns those {
+        these == those
+      }
+    }
+  } by {
+    only_shallow_dips_matter(self, level, way, laid)
+  }
+
+  ways.any(way => @high_water(level, way).impact(site) is :dry)
+}
+
+spec fn agree_on(dips: [Dip], these: [Dip], those: [Dip]) -> Bool {
+  every dip in dips { these.has(dip) == those.has(dip) }
+}
+
+// Every way to lay at most this many duckboards on these dips.
+fn layouts(dips: [Dip], most: Size) -> List<List<Dip>> {
+  claim every way in result {
+    way.size <= most and every dip in way { dips.has(dip) }
+  }
+
+  claim every laid: [Dip] {
+    if laid.size <= most {
+      any way in result { agree_on(dips, way, laid) }
+    }
+  }
+
+  if dips.is_empty() or most == 0 { return [[]] }
+  without_first = layouts(dips[1..], most)
+  others = layouts(dips[1..], most - 1)
+  with_first = others.map(way => way + [dips[0]])
+  prove every laid: [Dip] {
+    if laid.size <= most and laid.has(dips[0]) {
+      any way in with_first { agree_on(dips, way, laid) }
+    }
+  } by {
+    spec rest = laid.filter(dip => dip != dips[0])
+    prove rest.size < laid.size
+    prove any way in others { agree_on(dips[1..], way, rest) }
+    prove every at, way in others {
+      if agree_on(dips[1..], way, rest) { agree_on(dips, with_first[at], laid) }
+    }
+  }
+
+  without_first + with_first
+}
+
+// The dips that are under water, but not too deep for a duckboard.
+fn Ground.shallow_dips(self, level: Int) -> List<Dip> {
+  claim every square in 0..square_count {
+    if surfaces[square] is :dip(dip)
+        and @flood(level)[square] is not none
+        and @is_shallow(square, level) {
+      result.has(dip)
+    }
+  }
+
+  water = @flood(level)
+  var dips = List<Dip>()
+  for square in 0..square_count {
+    if surfaces[square] is :dip(dip) and water[square] is not none and @is_shallow(square, level) {
+      dips.push(dip)
+    }
+  }
+
+  dips
+}
+
+proof fn only_shallow_dips_matter(ground: Ground, level: Int, these: [Dip], those: [Dip]) {
+  require agree_on(ground.shallow_dips(level), these, those)
+
+  claim ground.high_water(level, these) == ground.high_water(level, those)
 }

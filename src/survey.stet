@@ -55,10 +55,9 @@ pub fn Outlook.high_water(self, night: Night) -> HighWater {
 
 pub fn Outlook.impact(self, site: Site, night: Night) -> Impact { @high_water(night).impact(site) }
 
-// Whether a site would be dry and within reach if there were a duckboard on every dip.
+// Whether some way of laying the duckboards, wherever they lie now, would leave a site dry.
 pub fn Outlook.can_be_bridged(self, site: Site, night: Night) -> Bool {
-  every_dip = ground.surfaces.filter_map(surface => if surface is :dip(dip) { dip } else { none })
-  @survey.high_water(@level(night), every_dip).impact(site) is :dry
+  @survey.can_be_bridged(site, @level(night))
 }
 
 // A night on which a site is predicted to be cut off or flooded.
