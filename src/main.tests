@@ -113,3 +113,14 @@ test "a deep night is cautioned like a cut one, and can still be booked" with sc
       .starts_with("Booked: Novak has DE for nights 2-6, at £255.")
   })
 }
+
+test "the rules say what each mark in the table means" with scenarios {
+  with_tool(() => {
+    expect last_reply(1, "", "rules").lines()[1..5] == [
+      "  dry     all's well",
+      "  cut     the path is under water, but your three duckboards could bridge it",
+      "  deep    the water is too deep or too wide for your three duckboards",
+      "  FLOOD   the pitch is under water",
+    ]
+  })
+}

@@ -27,8 +27,8 @@ const help = """
 const rules = """
   The best pitches are the lowest. In a call's table, each night is predicted as
     dry     all's well
-    cut     the path is under water, but duckboards could bridge it
-    deep    the path is too deep for duckboards
+    cut     the path is under water, but your three duckboards could bridge it
+    deep    the water is too deep or too wide for your three duckboards
     FLOOD   the pitch is under water
   A prediction is the tide table, plus the wind for the next three nights, laid
   over your survey. The survey may be 12 cm out, and a gale can add 60 cm.
