@@ -173,6 +173,8 @@ pub fn Ground.can_be_bridged(self, site: Site, level: Int) -> Bool {
 
   dips = @shallow_dips(level)
   ways = layouts(dips, duckboard_count)
+
+  // A duckboard on any other dip does nothing, so these ways stand for all of them.
   prove every laid: [Dip] {
     every way in ways {
       if agree_on(dips, way, laid)
@@ -208,17 +210,15 @@ fn layouts(dips: [Dip], most: Size) -> List<List<Dip>> {
   without_first = layouts(dips[1..], most)
   others = layouts(dips[1..], most - 1)
   with_first = others.map(way => way + [dips[0]])
+
+  // A way that uses the first dip has one duckboard fewer for the rest.
   prove every laid: [Dip] {
     if laid.size <= most and laid.has(dips[0]) {
       any way in with_first { agree_on(dips, way, laid) }
     }
   } by {
     spec rest = laid.filter(dip => dip != dips[0])
-    prove rest.size < laid.size
     prove any way in others { agree_on(dips[1..], way, rest) }
-    prove every at, way in others {
-      if agree_on(dips[1..], way, rest) { agree_on(dips, with_first[at], laid) }
-    }
   }
 
   without_first + with_first
