@@ -14,6 +14,8 @@
 5. Nobody pays more than they were quoted, or pays for a stay that ended in a wet sleeping bag.
 6. Trouble never improves a review, and better reviews never bring fewer calls.
 7. Looking things up, or a command that's refused, never changes the season.
+8. When a night shows `cut`, I can lay my duckboards so that it shows `dry`.
+9. When a night shows `deep`, no way of laying them makes it show `dry`.
 
 ## Other rules
 - Water covers ground that's strictly below it, and doesn't cross corners. There's one high water a
@@ -21,6 +23,9 @@
 - Without duckboards, a pitch's path is cut at a lower tide than floods the pitch.
 - Guests walk only on paths. A duckboard bridges one dip in up to 40 cm of water, and holds no water
   back. Laying and lifting are free, and predictions assume that duckboards stay where they are.
+- A cut path shows `cut` if three duckboards could reach every pitch of the site, and otherwise
+  `deep`. All three count, wherever they lie, and what other parties need doesn't. Both marks get
+  the same caution, and either can be booked.
 - The wind is forecast for three nights, and about one forecast in five is off by a step. Beyond
   that, the prediction is the tide table alone.
 - A surveyed height is up to 12 cm out, and is corrected when a night's water contradicts it.

@@ -30,6 +30,9 @@ say. Before that you can `lay 3` a duckboard, `move Drake DE` or look at the `ma
   ground, and it covers all such ground.
 - A party is booked or moved onto a site that's predicted to flood only by a `yes`, straight after a
   caution that lists every such night. Printing the caution is only tested.
+- A night is marked `cut` only if some way of laying three duckboards would have it predicted `dry`,
+  and `deep` only if no way would. Which paths a given way of laying them opens, the `lay` and
+  `lift` commands, and printing the marks are only tested.
 - A party keeps its site, its nights and its rate, unless you move it or cancel it, its stay ends, or
   its site floods while it's there. This relies on no two callers having the same name, which is
   checked at each booking.
