@@ -66,7 +66,12 @@ pub fn Game.rating(self) -> Rating { reviews.rating(@reviews) }
 // The party on the telephone. The player can't see who is behind it.
 pub fn Game.caller(self) -> Party? { @waiting.first() }
 
-pub fn Game.outlook(self) -> Outlook { survey.outlook(@survey, @duckboards, @fate.weather, @today) }
+pub fn Game.outlook(self) -> Outlook {
+  // Predictions go by the survey, and by the duckboards as they lie.
+  claim result.survey == @survey and result.duckboards == @duckboards
+
+  survey.outlook(@survey, @duckboards, @fate.weather, @today)
+}
 
 // The part of a party's stay that's still to come.
 pub fn Game.nights_left(self, party: Party) -> Stay {
@@ -201,6 +206,11 @@ pub fn Game.pass_night(edit self) -> Report {
     result.night == old @today
       and result.level == @fate.weather.on(old @today).level()
       and result.water == @fate.ground.flood(result.level)
+  }
+
+  // Each party is cut off or flooded by that water, with the duckboards as they lie.
+  claim if succeeds and @fate.ground.high_water(result.level, @duckboards) returns high_water {
+    every slept in result.sleeps { slept.impact == high_water.impact(slept.booking.site) }
   }
 
   if @is_over { fail Refusal.season_is_over }

@@ -98,7 +98,85 @@ pub fn spread(sources: Mask, open: Mask) -> Trail {
 
 // Builds a mask by asking about each square.
 pub fn mask(holds: fn(Square) -> Bool) -> Mask {
+  claim every square in 0..square_count { result[square] == holds(square) }
+
   var answers = [false; square_count]
   for square in 0..square_count { answers[square] = holds(square) }
   answers
+}
+
+// Squares in the order that they're crossed.
+pub spec data Route { squares: List<Square> }
+
+pub spec fn Route.is_unbroken(self) -> Bool {
+  @squares.size > 0
+    and every at in 1..@squares.size { share_a_side(@squares[at], @squares[at - 1]) }
+}
+
+// The route starts at a source and gets to `end` over open squares alone.
+pub spec fn Route.leads_to(self, end: Square, sources: Mask, open: Mask) -> Bool {
+  @is_unbroken()
+    and sources[@squares[0]]
+    and @squares[@squares.size - 1] == end
+    and every square in @squares { open[square] }
+}
+
+pub spec fn has_route(end: Square, sources: Mask, open: Mask) -> Bool {
+  any route: Route { route.leads_to(end, sources, open) }
+}
+
+// Between them, the claims on `spread` say that it reaches just the squares that a route leads to.
+pub proof fn reached_just_by_routes(trail: Trail, sources: Mask, open: Mask) {
+  require leads_back(trail, sources, open), goes_all_the_way(trail, sources, open)
+  claim every square in 0..square_count {
+    (trail[square] is not none) == has_route(square, sources, open)
+  }
+
+  prove every square in 0..square_count {
+    if trail[square] is not none { has_route(square, sources, open) }
+  } by {
+    trace_back(trail, square, sources, open)
+  }
+
+  prove every square in 0..square_count {
+    every route: Route {
+      if route.leads_to(square, sources, open) { trail[square] is not none }
+    }
+  } by {
+    follow(trail, route, square, route.squares.size - 1, sources, open)
+  }
+}
+
+// Following a trail's numbers down gives a route.
+proof fn trace_back(trail: Trail, end: Square, sources: Mask, open: Mask) {
+  require leads_back(trail, sources, open), trail[end] is not none
+  decreases trail[end] else 0
+  claim has_route(end, sources, open)
+
+  if sources[end] {
+    prove Route { squares: [end] }.leads_to(end, sources, open)
+    return
+  }
+
+  prove every from in 0..square_count {
+    if share_a_side(end, from) and trail[from] is some(earlier) and earlier < (trail[end] else 0) {
+      has_route(end, sources, open)
+    }
+  } by {
+    trace_back(trail, from, sources, open)
+    prove every route: Route {
+      if route.leads_to(from, sources, open) { has_route(end, sources, open) }
+    } by {
+      prove Route { squares: route.squares + [end] }.leads_to(end, sources, open)
+    }
+  }
+}
+
+// A route starts on the trail, and no step takes it off.
+proof fn follow(trail: Trail, route: Route, end: Square, at: Int, sources: Mask, open: Mask) {
+  require goes_all_the_way(trail, sources, open), route.leads_to(end, sources, open)
+  require 0 <= at < route.squares.size
+  claim trail[route.squares[at]] is not none
+
+  if at > 0 { follow(trail, route, end, at - 1, sources, open) }
 }

@@ -1,7 +1,7 @@
 // The lie of the land, and what a high tide does to it. Heights and water levels are in
 // centimeters above chart datum.
 import random
-import ./grid { Mask, Square, Trail, square_count }
+import ./grid { Mask, Route, Square, Trail, square_count }
 import ./pitches { Pitch, Site }
 
 // The stretches of path that are low enough to flood, which are numbered on the map.
@@ -128,6 +128,33 @@ pub type Impact = dry | cut_off | flooded
 // The campground at high water.
 pub type HighWater { pub readonly water: Trail, walkable: Trail }
 
+// A guest keeps to the paths, and only crosses water on a duckboard, where it's up to 40 cm deep.
+pub spec fn can_step_on(square: Square, water: Trail, depth: Int, duckboards: [Dip]) -> Bool {
+  if water[square] is none {
+    surfaces[square] is :gate | :path | :dip(_)
+  } else {
+    surfaces[square] is :dip(dip) and duckboards.has(dip) and depth <= 40
+  }
+}
+
+// A guest can walk from the gate to a square beside the pitch.
+pub spec fn Ground.has_path(
+  self,
+  pitch: Pitch,
+  level: Int,
+  water: Trail,
+  duckboards: [Dip],
+) -> Bool {
+  any walk: Route {
+    walk.is_unbroken()
+      and surfaces[walk.squares[0]] is :gate
+      and grid.share_a_side(pitch.square, walk.squares[walk.squares.size - 1])
+      and every square in walk.squares {
+        can_step_on(square, water, level - @heights[square], duckboards)
+      }
+  }
+}
+
 fn Ground.is_shallow(self, square: Square, level: Int) -> Bool {
   level <= @heights[square] + duckboard_height
 }
@@ -135,6 +162,10 @@ fn Ground.is_shallow(self, square: Square, level: Int) -> Bool {
 // Duckboards let guests walk over shallow water. They don't hold the water back.
 pub fn Ground.high_water(self, level: Int, duckboards: [Dip]) -> HighWater {
   claim result.water == @flood(level)
+  claim every pitch: Pitch {
+    grid.is_beside(result.walkable, pitch.square)
+      == @has_path(pitch, level, result.water, duckboards)
+  }
 
   water = @flood(level)
   passable = grid.mask(square => match surfaces[square] {
@@ -143,7 +174,22 @@ pub fn Ground.high_water(self, level: Int, duckboards: [Dip]) -> HighWater {
     :sea | :dune | :marsh | :pitch(_) => false
   })
 
-  HighWater { water, walkable: grid.spread(gate, passable) }
+  walkable = grid.spread(gate, passable)
+  prove every square in 0..square_count { gate[square] == (surfaces[square] is :gate) }
+  prove every square in 0..square_count {
+    passable[square] == can_step_on(square, water, level - @heights[square], duckboards)
+  }
+
+  proof grid.reached_just_by_routes(walkable, gate, passable)
+  prove every walk: Route {
+    if walk.is_unbroken() and surfaces[walk.squares[0]] is :gate and every square in walk.squares {
+      can_step_on(square, water, level - @heights[square], duckboards)
+    } {
+      walk.leads_to(walk.squares[walk.squares.size - 1], gate, passable)
+    }
+  }
+
+  HighWater { water, walkable }
 }
 
 pub fn HighWater.is_wet(self, square: Square) -> Bool { @water[square] is not none }
@@ -155,6 +201,21 @@ pub fn HighWater.impact(self, site: Site) -> Impact {
   if @is_wet(site.first.square) or @is_wet(site.last.square) { return :flooded }
   has_path = site.pitches().all(pitch => grid.way_in(@walkable, pitch.square) is not none)
   if has_path { :dry } else { :cut_off }
+}
+
+// A site that isn't flooded is cut off just when one of its pitches has no path from the gate.
+pub proof fn cut_off_just_when_there_is_no_path(
+  ground: Ground,
+  level: Int,
+  duckboards: [Dip],
+  site: Site,
+) {
+  claim if ground.high_water(level, duckboards) returns high_water
+      and high_water.impact(site) is not :flooded {
+    (high_water.impact(site) is :cut_off)
+      == (not ground.has_path(site.first, level, high_water.water, duckboards)
+        or not ground.has_path(site.last, level, high_water.water, duckboards))
+  }
 }
 
 // Whether some way of laying the duckboards would leave a site dry and within reach.

@@ -60,3 +60,40 @@ test "duckboards never change where the water goes, or make a site worse" (
     expect Int(boarded.impact(site)) <= Int(bare.impact(site))
   }
 }
+
+// The dips between the gate and each pitch, read off the map by hand.
+fn dips_on_the_way(pitch: Pitch) -> List<Dip> {
+  match pitch {
+    :a => [3, 2, 1]
+    :b => [3, 2]
+    :c => [3]
+    :d => [6, 7, 4]
+    :e => [6, 7, 4, 5]
+    :f => [8, 9, 10]
+    :g => [8, 9, 10, 11]
+    :h => [8, 9, 10, 11, 12]
+    :i | :j | :k | :l => []
+  }
+}
+
+// The claims on paths hold for any map, so this is what would notice a slip in the plan.
+test "a pitch is cut off just when a dip on the way to it can't be crossed" (
+  seed: u32,
+  duckboards: List<Dip>,
+) {
+  var rng = random.new(seed)
+  ground = Ground.generate(edit rng)
+  for level in rng.between(410, 419)..550 by 10 {
+    high_water = ground.high_water(level, duckboards)
+    for site in pitches.sites_of_width(1) {
+      is_blocked = dips_on_the_way(site.first).any(dip => {
+        square = surfaces.find(:dip(dip)) else panic("each dip is on the map")
+        is_bridged = duckboards.has(dip) and level - ground.heights[square] <= 40
+        high_water.is_wet(square) and not is_bridged
+      })
+
+      expect (high_water.impact(site) is :cut_off)
+        == (is_blocked and not high_water.is_wet(site.first.square))
+    }
+  }
+}

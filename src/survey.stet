@@ -53,7 +53,17 @@ pub fn Outlook.high_water(self, night: Night) -> HighWater {
   @survey.high_water(@level(night), @duckboards)
 }
 
-pub fn Outlook.impact(self, site: Site, night: Night) -> Impact { @high_water(night).impact(site) }
+pub fn Outlook.impact(self, site: Site, night: Night) -> Impact {
+  // A site is predicted to be dry just when the survey has each of its pitches clear of the water,
+  // and joined to the gate by a path.
+  claim if @level(night) returns level and @survey.flood(level) returns water {
+    (result is :dry) == every pitch in [site.first, site.last] {
+      water[pitch.square] is none and @survey.has_path(pitch, level, water, @duckboards)
+    }
+  }
+
+  @high_water(night).impact(site)
+}
 
 // Whether some way of laying the duckboards, wherever they lie now, would leave a site dry.
 pub fn Outlook.can_be_bridged(self, site: Site, night: Night) -> Bool {
