@@ -1,6 +1,7 @@
 import random
 import ./fixtures { party, site }
 import ./game { booked, staged }
+import ./session { Session }
 
 test "a call shows each free site, night by night" {
   callers = [party("Kim", :surfers, 2, 2), party("Ito", :couple, 1, 4)]
@@ -105,4 +106,11 @@ test "in any season, a path shows cut just when some way of laying the duckboard
       }
     }
   }
+}
+
+test "lift and lay turn a cut night dry, wherever the duckboards were" {
+  var playing = Session.new(staged([482], [])).relaid(each([], [1, 2, 3], [7, 12]))
+  expect night_mark(playing.game.outlook(), site("D"), 1) == "cut"
+  playing = playing.relaid([4, 6, 7])
+  expect night_mark(playing.game.outlook(), site("D"), 1) == "dry"
 }

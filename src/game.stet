@@ -28,6 +28,9 @@ pub type Game {
   moves_today: List<Move> = [],
   waiting: List<Party> = [],  // Today's callers who haven't had an answer, in order.
 }
+  // There are never more than three duckboards down, or two on one dip.
+  claim @duckboards.size <= 3
+  claim every dip in @duckboards { @duckboards.count_of(dip) == 1 }
 
 // Why a command can't be carried out.
 pub type Refusal =
@@ -172,12 +175,22 @@ pub fn Game.cancel(edit self, name: Str) -> Departure {
 }
 
 pub fn Game.lay_duckboard(edit self, dip: Dip) {
+  // A spare duckboard can be laid on any dip that has none.
+  claim succeeds == (old @duckboards.size < 3 and not (old @duckboards).has(dip))
+  claim if succeeds { @duckboards == old @duckboards + [dip] }
+
   if @duckboards.has(dip) { fail Refusal.already_boarded(dip) }
   if @duckboards.size >= ground.duckboard_count { fail Refusal.no_spare_duckboard }
   @duckboards.push(dip)
 }
 
 pub fn Game.lift_duckboard(edit self, dip: Dip) {
+  // Any duckboard can be lifted, and the others stay where they are.
+  claim succeeds == (old @duckboards).has(dip)
+  claim every other: Dip {
+    @duckboards.has(other) == (other != dip and (old @duckboards).has(other))
+  }
+
   at = @duckboards.find(dip) else fail Refusal.not_boarded(dip)
   _ = @duckboards.remove(at)
 }

@@ -311,3 +311,9 @@ proof fn only_shallow_dips_matter(ground: Ground, level: Int, these: [Dip], thos
 
   claim ground.high_water(level, these) == ground.high_water(level, those)
 }
+
+pub proof fn order_of_laying_is_ignored(ground: Ground, level: Int, these: [Dip], those: [Dip]) {
+  require every dip: Dip { these.has(dip) == those.has(dip) }
+
+  claim ground.high_water(level, these) == ground.high_water(level, those)
+}

@@ -1,4 +1,6 @@
 // Carries out the player's commands, and remembers the caution that they were last shown.
+part sequences
+
 import ./commands { Command, Page }
 import ./game { Caution, Game, Placing, Refusal, Report }
 import ./ground { Dip }
@@ -6,6 +8,8 @@ import ./night { Departure }
 import ./parties { Party }
 import ./pitches { Site }
 import ./register { Booking }
+import ./survey { Outlook }
+import ./weather { Night }
 
 // What the player is to be told.
 pub type Reply =
@@ -65,6 +69,9 @@ pub fn Session.handle(edit self, command: Command) -> Reply {
   }
 
   claim if command is :look(_) | :options(_) { identical(@game, old @game) }
+
+  // Only `lay` and `lift` move a duckboard.
+  claim command is :lay(_) | :lift(_) or @game.duckboards == old @game.duckboards
 
   seen = @shown.take()
   reply = carry_out(edit @game, command, seen) catch refusal { Reply.refused(refusal) }
