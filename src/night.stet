@@ -64,6 +64,14 @@ pub fn Sleep.ending(self, night: Night) -> Ending? {
 
 pub data Aftermath { sleeps: List<Sleep>, departures: List<Departure> }
 
+// Each party that has gone from the register is listed once, and nobody else is.
+pub spec fn lists_who_left(departures: [Departure], before: Register, after: Register) -> Bool {
+  every name: Text {
+    has_left = before.bookings.has(name) and not after.bookings.has(name)
+    departures.count(left => left.booking.party.name == name) == if has_left { 1 } else { 0 }
+  }
+}
+
 // Puts everyone who's in camp through the night, and checks out those who leave in the morning.
 pub fn pass(edit book: Register, night: Night, high_water: HighWater) -> Aftermath {
   // A party loses its booking only if its stay is over, or it was there when its site flooded.
@@ -78,6 +86,16 @@ pub fn pass(edit book: Register, night: Night, high_water: HighWater) -> Afterma
 
   claim every name, _ in book.bookings { (old book.bookings).has(name) }
 
+  // Each such party does leave.
+  claim every name, before in old book.bookings {
+    if before.party.stay.last == night
+        or (before.party.stay.includes(night) and high_water.impact(before.site) is :flooded) {
+      not book.bookings.has(name)
+    }
+  }
+
+  claim lists_who_left(result.departures, old book, book)
+
   // Nobody whose site flooded is charged.
   claim every departure in result.departures {
     if high_water.impact(departure.booking.site) is :flooded { departure.paid == 0 }
@@ -88,6 +106,9 @@ pub fn pass(edit book: Register, night: Night, high_water: HighWater) -> Afterma
   evening = book
   var aftermath = Aftermath { sleeps: [], departures: [] }
   for name, booking in evening.bookings {
+    invariant every waiting, _ in _rest { book.bookings.has(waiting) }
+    invariant lists_who_left(aftermath.departures, evening, book)
+
     if not booking.party.stay.includes(night) { continue }
     slept = sleep(booking, evening, night, high_water)
     if slept.ending(night) is some(ending) {

@@ -39,6 +39,14 @@ spec fn ends_the_stay(report: Report, booking: Booking) -> Bool {
     or (booking.party.stay.includes(report.night) and is_flooded)
 }
 
+spec fn Reply.departures(self) -> [Departure] {
+  match self {
+    :morning(report) => report.departures
+    :canceled(departure) => [departure]
+    else => []
+  }
+}
+
 pub fn Session.handle(edit self, command: Command) -> Reply {
   claim @shown == if result is :caution(caution) { caution } else { none }
 
@@ -62,6 +70,24 @@ pub fn Session.handle(edit self, command: Command) -> Reply {
       or (command is :cancel(_) and result is :canceled(departure) and departure.booking == before)
       or (result is :morning(report) and ends_the_stay(report, before))
   }
+
+  // The night passes whenever the calls are done.
+  claim (result is :morning(_))
+    == (command is :night and not old @game.is_over and (old @game).caller() is none)
+
+  // A party whose stay ends, or whose site floods, does leave.
+  claim if result is :morning(report) {
+    every name, before in (old @game).register.bookings {
+      if ends_the_stay(report, before) { not @game.register.bookings.has(name) }
+    }
+  }
+
+  // The reply lists each party that left once, and lists nobody else.
+  claim night.lists_who_left(result.departures(), (old @game).register, @game.register)
+
+  // The takings change by those parties' bills and damages, and by nothing else.
+  claim @game.takings
+    == old @game.takings + result.departures().sum(departure => departure.paid - departure.damages)
 
   // Looking, being cautioned and being refused all leave the season as it was.
   claim if result is :page(_) | :options(_) | :caution(_) | :refused(_) | :nothing_to_confirm {
