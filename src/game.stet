@@ -31,6 +31,13 @@ pub type Game {
   // There are never more than three duckboards down, or two on one dip.
   claim @duckboards.size <= 3
   claim every dip in @duckboards { @duckboards.count_of(dip) == 1 }
+  // Nobody calls about a night that has passed.
+  claim parties.call_in_time(@fate.callers)
+  claim every party in @waiting { party.stay.first >= @today and not @is_over }
+  // No booking outlives its stay, so everyone has left by the end of the season.
+  claim every _, booking in @register.bookings {
+    booking.party.stay.last >= @today and not @is_over
+  }
 
 // Why a command can't be carried out.
 pub type Refusal =

@@ -96,6 +96,8 @@ pub fn pass(edit book: Register, night: Night, high_water: HighWater) -> Afterma
 
   claim lists_who_left(result.departures, old book, book)
 
+  claim every slept in result.sleeps { slept.impact == high_water.impact(slept.booking.site) }
+
   // Nobody whose site flooded is charged.
   claim every departure in result.departures {
     if high_water.impact(departure.booking.site) is :flooded { departure.paid == 0 }

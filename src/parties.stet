@@ -78,9 +78,18 @@ const surnames = """
 // The most calls that a day can bring.
 pub const busiest_day = 5
 
+// Each day's callers ask for that night or later ones.
+pub spec fn call_in_time(days: [List<Party>]) -> Bool {
+  every days_before, callers in days {
+    every party in callers { party.stay.first > days_before }
+  }
+}
+
 // Everyone who might call on each day of the season. Reviews decide how many of them do. No two
 // have the same name, so a name is enough to pick out a booking.
 pub fn possible_callers(edit rng: random.Rng) -> List<List<Party>> {
+  claim call_in_time(result)
+
   var names = surnames.words().list()
   rng.shuffle(edit names)
   List.filled_by(season_nights, days_before => List.filled_by(busiest_day, _ => {
@@ -90,6 +99,8 @@ pub fn possible_callers(edit rng: random.Rng) -> List<List<Party>> {
 }
 
 fn draw_party(name: Str, today: Night, edit rng: random.Rng) -> Party {
+  claim result.name == name and result.stay.first >= today
+
   kind = Kind.all[rng.weighted(Kind.all.map(each => pattern(each).0)) else panic("someone calls")]
   (_, shortest, longest) = pattern(kind)
 
