@@ -38,6 +38,23 @@ pub type Game {
   claim every _, booking in @register.bookings {
     booking.party.stay.last >= @today and not @is_over
   }
+  // No two parties share a name, whether they're booked, waiting or still to call.
+  claim parties.have_their_own_names(@fate.callers)
+  claim @waiting.all_distinct(party => party.key())
+  claim every party in @waiting { not @fate.has_namesake_after(@today, party) }
+  claim every name, booking in @register.bookings {
+    not @fate.has_namesake_after(@today, booking.party)
+      and (every party in @waiting { party.key() != booking.party.key() })
+      and every other_name, other in @register.bookings {
+        other_name == name or other.party.key() != booking.party.key()
+      }
+  }
+
+spec fn Fate.has_namesake_after(self, today: Night, party: Party) -> Bool {
+  any days_before in today..@callers.size {
+    any other in @callers[days_before] { other.key() == party.key() }
+  }
+}
 
 // Why a command can't be carried out.
 pub type Refusal =
@@ -127,7 +144,6 @@ pub fn Game.accept(edit self, site: Site, seen: Caution?) -> Placing {
   party = @caller() else fail Refusal.nobody_is_calling
   if @vet(party, site, seen) is some(caution) { return :held_back(caution) }
 
-  if @register.bookings.has(party.name) { panic("no two callers have the same name") }
   booking = Booking { party, site, rate: party.kind.price_of(site) }
   write_in(edit @register, booking)
   _ = @waiting.remove(0)
@@ -142,6 +158,13 @@ pub fn Game.turn_away(edit self) -> Party {
 // Finds a party's booking, however its name is capitalized.
 pub fn Game.booking_of(self, name: Str) -> Booking {
   claim if succeeds { @register.bookings.get(result.party.name) == result }
+
+  // A name finds its own party, and never another.
+  claim every key, booking in @register.bookings {
+    if key.equals_no_case_ascii(name) { succeeds and result == booking }
+  }
+
+  claim if succeeds { result.party.name.equals_no_case_ascii(name) }
 
   for key, booking in @register.bookings {
     if key.equals_no_case_ascii(name) { return booking }

@@ -10,7 +10,15 @@ pub fn staged(tides: [Int], callers: [Party]) -> Game {
     surge: Surge { wind: :calm, rise: 0 },
   })
 
-  fate = Fate { ..Game.new(1).fate, ground: Ground.usual(), weather: Weather { nights } }
+  var fate = Fate { ..Game.new(1).fate, ground: Ground.usual(), weather: Weather { nights } }
+
+  // No two parties in a Game have the same name.
+  for edit day in fate.callers {
+    for edit later in day {
+      if callers.any(caller => caller.name == later.name) { later.name.add("son") }
+    }
+  }
+
   Game { fate, survey: Ground.usual(), waiting: callers }
 }
 

@@ -54,6 +54,9 @@ pub fn Stay.overlaps(self, other: Stay) -> Bool { @first <= other.last and other
 
 pub data Party { name: Text, kind: Kind, stay: Stay }
 
+// A name picks out the same party however it's capitalized.
+pub spec fn Party.key(self) -> [u8] { @name.bytes.lower_ascii() }
+
 // What this kind of party pays for a night on the site, in whole pounds.
 pub fn Kind.price_of(self, site: Site) -> Int {
   site.pitches().sum(pitch => pitch.price) * @percent / 100
@@ -62,7 +65,7 @@ pub fn Kind.price_of(self, site: Site) -> Int {
 // The most days ahead that anyone calls.
 const longest_notice = 7
 
-const surnames = """
+const phone_book = """
   Abara Acheson Adeyemi Ainsley Akhtar Alder Amato Archer Ashby Baines Banerjee Barlow Bello Birch
   Blythe Bowen Brandt Brook Byrne Calder Carver Castro Chan Chandra Clegg Cohen Conti Costa Crane
   Dalby Darzi Dawes Devlin Diallo Doyle Drake Dubois Dunne Eames Eklund Ellery Engel Evans Farah
@@ -75,6 +78,17 @@ const surnames = """
   Wong Wren Yates Yilmaz Young Zamora Zhang Ziegler
   """
 
+const surnames: List<Text> = phone_book.words().map(name => "{name}")
+
+// The build works this out, since the list is too long for a proof to go through.
+const surnames_differ: Bool = all_differ(surnames)
+
+fn all_differ(names: [Text]) -> Bool {
+  every at in 0..names.size {
+    every earlier in 0..at { not names[at].equals_no_case_ascii(names[earlier]) }
+  }
+}
+
 // The most calls that a day can bring.
 pub const busiest_day = 5
 
@@ -85,22 +99,45 @@ pub spec fn call_in_time(days: [List<Party>]) -> Bool {
   }
 }
 
+pub spec fn have_their_own_names(days: [List<Party>]) -> Bool {
+  every day, callers in days {
+    every at, party in callers {
+      every other_day, others in days {
+        every other_at, other in others {
+          if party.key() == other.key() { day == other_day and at == other_at }
+        }
+      }
+    }
+  }
+}
+
 // Everyone who might call on each day of the season. Reviews decide how many of them do. No two
 // have the same name, so a name is enough to pick out a booking.
 pub fn possible_callers(edit rng: random.Rng) -> List<List<Party>> {
   claim call_in_time(result)
+  claim have_their_own_names(result)
 
-  var names = surnames.words().list()
+  var names = copy surnames
+  prove surnames_differ
+  prove surnames.all_distinct(name => name.bytes.lower_ascii())
   rng.shuffle(edit names)
-  List.filled_by(season_nights, days_before => List.filled_by(busiest_day, _ => {
-    name = names.pop() else panic("there's a name for every possible caller")
-    draw_party(name, days_before + 1, edit rng)
-  }))
+  proof permutation_distinct(names, surnames, name => name.bytes.lower_ascii())
+  List.filled_by(season_nights, days_before => draw_day(names, days_before + 1, edit rng))
+}
+
+// Each day has its own names, which are dealt from the end of the list.
+fn draw_day(names: [Text], today: Night, edit rng: random.Rng) -> List<Party> {
+  claim result.size == busiest_day
+  claim every at, party in result {
+    party.name == names[names.size - 1 - (today - 1) * busiest_day - at]
+      and party.stay.first >= today
+  }
+
+  top = names.size - 1 - (today - 1) * busiest_day
+  List.filled_by(busiest_day, at => draw_party(names[top - at], today, edit rng))
 }
 
 fn draw_party(name: Str, today: Night, edit rng: random.Rng) -> Party {
-  claim result.name == name and result.stay.first >= today
-
   kind = Kind.all[rng.weighted(Kind.all.map(each => pattern(each).0)) else panic("someone calls")]
   (_, shortest, longest) = pattern(kind)
 
