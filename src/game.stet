@@ -127,9 +127,35 @@ pub fn Game.caution(self, party: Party, site: Site) -> Caution {
 // A party is only placed where trouble is predicted if the player has `seen` just that caution.
 pub type Placing = placed(Booking) | held_back(Caution)
 
+// The site is the party's size, and no other party holds any of it on the nights that are left.
+pub spec fn Game.is_free_for(self, party: Party, site: Site) -> Bool {
+  site.width() == party.kind.width and every name, other in @register.bookings {
+    name == party.name or every tonight in max(party.stay.first, @today)..=party.stay.last {
+      not register.holds(other, site.first, tonight)
+        and not register.holds(other, site.last, tonight)
+    }
+  }
+}
+
 // Returns the caution that the player still has to see before this party takes this site. Fails if
 // the site won't do at all.
 fn Game.vet(self, party: Party, site: Site, seen: Caution?) -> Caution? {
+  proved require party.stay.last >= @today
+  claim succeeds == @is_free_for(party, site)
+  claim if succeeds {
+    due = @caution(party, site)
+    result == if due.warnings.is_empty() or seen == due { none } else { due }
+  }
+
+  // Two stays that overlap share a night that's still to come, since neither has ended.
+  prove every _, other in @register.bookings {
+    shared = max(max(party.stay.first, other.party.stay.first), @today)
+    if other.is_in_the_way(site, party.stay) {
+      shared <= party.stay.last
+        and (register.holds(other, site.first, shared) or register.holds(other, site.last, shared))
+    }
+  }
+
   if site.pitches().size != party.kind.width { fail Refusal.wrong_width(party) }
   if @register.obstacle(party, site) is some(other) { fail Refusal.taken(other) }
   caution = @caution(party, site)

@@ -37,6 +37,8 @@ pub fn Site.pitches(self) -> List<Pitch> {
   if @first == @last { [@first] } else { [@first, @last] }
 }
 
+pub spec fn Site.width(self) -> Int { Int(@last) - Int(@first) + 1 }
+
 pub fn Site.covers(self, pitch: Pitch) -> Bool { pitch == @first or pitch == @last }
 
 pub fn Site.overlaps(self, other: Site) -> Bool { @covers(other.first) or @covers(other.last) }

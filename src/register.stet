@@ -35,6 +35,14 @@ pub proof fn no_two_parties_hold_the_same_ground(register: Register, pitch: Pitc
   }
 }
 
+pub spec fn Register.has_on(self, party: Party, site: Site) -> Bool {
+  @bookings.get(party.name) is some(booking) and booking.party == party and booking.site == site
+}
+
+pub spec fn Register.has_elsewhere(self, party: Party, site: Site) -> Bool {
+  @bookings.get(party.name) is some(booking) and booking.party == party and booking.site != site
+}
+
 pub fn Register.new() -> Register { Register {} }
 
 // Returns another party's booking that keeps this party off the site.

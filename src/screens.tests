@@ -113,3 +113,37 @@ test "in any season, the books balance and every flood was on the screen before"
 
   expect books.guests.is_empty()
 }
+
+// Tries the command on every site, with a `yes` after any caution, and compares the table with
+// that.
+fn expect_table_is_true(playing: Session, shown: Str, command: Str) {
+  for site in pitches.sites_of_width(1) + pitches.sites_of_width(2) {
+    row = shown.lines().first_where(line => line.starts_with("  {site.name()} "))
+    var trial = playing
+    var reply = trial.handle(parse("{command} {site.name()}"))
+    marks = row else {
+      expect reply is :refused(_)
+      continue
+    }
+
+    has_trouble = marks.words().any(mark => mark is "cut" | "deep" | "FLOOD")
+    expect (reply is :caution(_)) == has_trouble
+    if has_trouble { reply = trial.handle(parse("yes")) }
+    expect reply is :booked(booking) | :moved(booking) and booking.site == site
+  }
+}
+
+test "in any season, a table offers just the sites that can be had, and marks their cautions" (
+  seed: u32,
+) {
+  set_time_limit(120s)
+  var rng = random.new(seed), playing = Session.new(Game.new(seed))
+  while not playing.game.is_over {
+    reply = playing.handle(parse(random_line(playing.game, edit rng)))
+    if reply is :options(booking) {
+      expect_table_is_true(playing, show(reply, playing.game), "move {booking.party.name}")
+    } else if reply is :booked(_) and playing.game.caller() is not none {
+      expect_table_is_true(playing, show(reply, playing.game), "book")
+    }
+  }
+}

@@ -29,6 +29,12 @@ pub type Reply =
 
 // `shown` is the caution in the latest reply, if it was one. Only that can be confirmed.
 pub type Session { pub readonly game: Game, shown: Caution? = none }
+  // A caution that's waiting for a `yes` is up to date, and is about a site that can still be had.
+  claim if @shown is some(caution) {
+    (@game.caller() == caution.party or @game.register.has_elsewhere(caution.party, caution.site))
+      and @game.is_free_for(caution.party, caution.site)
+      and caution == @game.caution(caution.party, caution.site)
+  }
 
 pub fn Session.new(game: Game) -> Session { Session { game } }
 
@@ -56,6 +62,51 @@ pub fn Session.handle(edit self, command: Command) -> Reply {
     ((old @game).register.bookings.get(name) is some(before) and before.site == after.site)
       or (old @game).caution(after.party, after.site).warnings.is_empty()
       or (command is :confirm and old @shown == (old @game).caution(after.party, after.site))
+  }
+
+  // A caller can have any free site of the right width, at once unless there's a caution to give.
+  claim if command is :book(site) and (old @game).caller() is some(party) {
+    if not (old @game).is_free_for(party, site) {
+      result is :refused(_)
+    } else if (old @game).caution(party, site).warnings.is_empty() {
+      result is :booked(_) and @game.register.has_on(party, site)
+    } else {
+      result == :caution((old @game).caution(party, site))
+    }
+  }
+
+  // In the same way, a party can be moved to any other.
+  claim every name, before in (old @game).register.bookings {
+    if command is :move(typed, site) and name.equals_no_case_ascii(typed) {
+      if site == before.site or not (old @game).is_free_for(before.party, site) {
+        result is :refused(_)
+      } else if (old @game).caution(before.party, site).warnings.is_empty() {
+        result is :moved(_) and @game.register.has_on(before.party, site)
+      } else {
+        result == :caution((old @game).caution(before.party, site))
+      }
+    }
+  }
+
+  // A cautioned booking or move goes through on `yes`.
+  claim if command is :confirm and old @shown is some(caution) {
+    result is :booked(_) | :moved(_) and @game.register.has_on(caution.party, caution.site)
+  }
+
+  // The booking that the player is told of is the one in the register.
+  claim if result is :booked(booking) | :moved(booking) {
+    @game.register.bookings.get(booking.party.name) == booking
+  }
+
+  // `move` and `cancel` act only on the party that's named, and any party can be canceled.
+  claim every name, before in (old @game).register.bookings {
+    if command is :move(typed, _) | :cancel(typed) {
+      if name.equals_no_case_ascii(typed) {
+        @game.register.bookings.has(name) == (command is not :cancel(_))
+      } else {
+        @game.register.bookings.get(name) == before
+      }
+    }
   }
 
   // A party keeps its site, its nights and its price, unless the player is told that it was moved
