@@ -38,6 +38,9 @@ pub type Game {
   claim every _, booking in @register.bookings {
     booking.party.stay.last >= @today and not @is_over
   }
+  // Each party has as many pitches as it needs, and no discount takes its bill below nothing.
+  claim every _, booking in @register.bookings { booking.site.width() == booking.party.kind.width }
+  claim every _, booking in @register.bookings { booking.owed_on(@today) >= 0 }
   // No two parties share a name, whether they're booked, waiting or still to call.
   claim parties.have_their_own_names(@fate.callers)
   claim @waiting.all_distinct(party => party.key())
@@ -285,15 +288,14 @@ pub fn Game.pass_night(edit self) -> Report {
   if @is_over { fail Refusal.season_is_over }
   if @caller() is some(party) { fail Refusal.still_calling(party) }
 
+  predicted = @outlook().level(@today)
   tonight = @fate.weather.on(@today)
   level = tonight.level()
   high_water = @fate.ground.high_water(level, @duckboards)
   aftermath = night.pass(edit @register, @today, high_water)
-  for departure in aftermath.departures { @settle(departure) }
-
   report = Report {
     night: @today,
-    predicted: @outlook().level(@today),
+    predicted,
     level,
     surge: tonight.surge,
     water: high_water.water,
@@ -303,12 +305,8 @@ pub fn Game.pass_night(edit self) -> Report {
     corrections: survey.read_tidemark(edit @survey, @fate.ground, level),
   }
 
-  if @today == season_nights {
-    @is_over = true
-  } else {
-    @today += 1
-    @waiting = @todays_callers()
-  }
-
+  if @today == season_nights { @is_over = true } else { @today += 1 }
+  for departure in report.departures { @settle(departure) }
+  if not @is_over { @waiting = @todays_callers() }
   report
 }

@@ -1,6 +1,8 @@
 // What a night does to the guests, and what they pay when they leave.
+import ./grid { Trail }
 import ./ground { HighWater, Impact }
 import ./parties { Kind }
+import ./pitches { Site }
 import ./register { Booking, Register }
 import ./reviews { Ending, Review }
 import ./weather { Night }
@@ -12,9 +14,15 @@ pub fn keeps_awake(noisy: Kind, sleeper: Kind) -> Bool {
   noisy.habit is :loud and sleeper.habit is :light_sleeper
 }
 
+spec fn is_charged_for(night: Night, before: Booking, after: Booking) -> Bool {
+  before.party.stay.last < night
+    or after.owed_on(night + 1) == before.owed_on(night) + before.charge_for(night)
+}
+
 pub fn sleep(booking: Booking, book: Register, night: Night, high_water: HighWater) -> Sleep {
   claim result.booking == Booking { ..booking, visit: result.booking.visit }
   claim result.impact == high_water.impact(booking.site)
+  claim if booking.party.stay.includes(night) { is_charged_for(night, booking, result.booking) }
 
   kind = booking.party.kind
   impact = high_water.impact(booking.site)
@@ -41,6 +49,22 @@ pub const damages_per_pitch = 100
 // The party pays `paid`, and the campground pays it `damages`.
 pub data Departure { booking: Booking, ending: Ending, paid: Int, damages: Int, review: Review }
 
+pub spec fn is_under_water(site: Site, water: Trail) -> Bool {
+  water[site.first.square] is not none or water[site.last.square] is not none
+}
+
+// This is the right bill for a party that had this booking in the evening, and leaves in the
+// morning.
+pub spec fn Departure.settles_night(self, booking: Booking, night: Night, water: Trail) -> Bool {
+  if is_under_water(booking.site, water) {
+    @ending is :soaked and @paid == 0 and @damages == 100 * booking.party.kind.width
+  } else {
+    @ending is :finished
+      and @paid == booking.owed_on(night) + booking.charge_for(night)
+      and @damages == 0
+  }
+}
+
 // Settles up with a party that leaves on this day. The day after the season's last night counts.
 pub fn check_out(booking: Booking, ending: Ending, day: Int) -> Departure {
   require day <= booking.party.stay.last + 1
@@ -48,6 +72,9 @@ pub fn check_out(booking: Booking, ending: Ending, day: Int) -> Departure {
   // Nobody pays more than they were quoted, or pays for a wet sleeping bag.
   claim result.paid <= booking.rate * booking.party.stay.nights()
   claim if ending is :soaked { result.paid == 0 }
+
+  // Anyone else pays just what they owe.
+  claim if ending is not :soaked { result.paid == booking.owed_on(day) }
 
   nights_slept = max(day - booking.party.stay.first, 0)
   paid = if ending is :soaked { 0 } else { booking.rate * nights_slept - booking.visit.discount }
@@ -103,12 +130,28 @@ pub fn pass(edit book: Register, night: Night, high_water: HighWater) -> Afterma
     if high_water.impact(departure.booking.site) is :flooded { departure.paid == 0 }
   }
 
+  // The night goes on the bill of each party that stays.
+  claim every name, after in book.bookings {
+    (old book.bookings).get(name) is some(before) and is_charged_for(night, before, after)
+  }
+
+  // One that leaves pays that bill, unless it was flooded.
+  claim every left in result.departures {
+    (old book.bookings).get(left.booking.party.name) is some(before)
+      and left.settles_night(before, night, high_water.water)
+  }
+
   // Everyone's night is judged against the evening's register, so that a party which leaves in the
   // morning has still disturbed its neighbors.
   evening = book
   var aftermath = Aftermath { sleeps: [], departures: [] }
   for name, booking in evening.bookings {
-    invariant every waiting, _ in _rest { book.bookings.has(waiting) }
+    invariant every other, before in _rest { book.bookings.get(other) == before }
+    invariant every other, after in book.bookings {
+      _rest.has(other)
+        or (evening.bookings.get(other) is some(before) and is_charged_for(night, before, after))
+    }
+
     invariant lists_who_left(aftermath.departures, evening, book)
 
     if not booking.party.stay.includes(night) { continue }

@@ -59,7 +59,16 @@ pub spec fn Party.key(self) -> [u8] { @name.bytes.lower_ascii() }
 
 // What this kind of party pays for a night on the site, in whole pounds.
 pub fn Kind.price_of(self, site: Site) -> Int {
+  claim result == @share_of_list_price(site)
+
   site.pitches().sum(pitch => pitch.price) * @percent / 100
+}
+
+pub spec fn Kind.share_of_list_price(self, site: Site) -> Int {
+  claim result > 0
+
+  list_price = site.first.price + (if site.last == site.first { 0 } else { site.last.price })
+  list_price * @percent / 100
 }
 
 // The most days ahead that anyone calls.

@@ -13,6 +13,20 @@ pub fn Booking.is_in_the_way(self, site: Site, stay: Stay) -> Bool {
   @site.overlaps(site) and @party.stay.overlaps(stay)
 }
 
+// What the party has run up by the morning of this day.
+pub spec fn Booking.owed_on(self, day: Int) -> Int {
+  @rate * max(day - @party.stay.first, 0) - @visit.discount
+}
+
+// Each night of a stay costs the lower of the quote and the price of the site that it's spent on.
+pub spec fn Booking.charge_for(self, night: Int) -> Int {
+  if @party.stay.first <= night <= @party.stay.last {
+    min(Int(@rate), @party.kind.share_of_list_price(@site))
+  } else {
+    0
+  }
+}
+
 pub spec fn holds(booking: Booking, pitch: Pitch, night: Int) -> Bool {
   (booking.site.first == pitch or booking.site.last == pitch)
     and booking.party.stay.first <= night <= booking.party.stay.last

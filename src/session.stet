@@ -39,8 +39,7 @@ pub type Session { pub readonly game: Game, shown: Caution? = none }
 pub fn Session.new(game: Game) -> Session { Session { game } }
 
 spec fn ends_the_stay(report: Report, booking: Booking) -> Bool {
-  is_flooded = report.water[booking.site.first.square] is not none
-    or report.water[booking.site.last.square] is not none
+  is_flooded = night.is_under_water(booking.site, report.water)
   booking.party.stay.last == report.night
     or (booking.party.stay.includes(report.night) and is_flooded)
 }
@@ -139,6 +138,33 @@ pub fn Session.handle(edit self, command: Command) -> Reply {
   // The takings change by those parties' bills and damages, and by nothing else.
   claim @game.takings
     == old @game.takings + result.departures().sum(departure => departure.paid - departure.damages)
+
+  // A party is quoted its share of the list price, and its bill grows only by the nights it stays.
+  claim every name, after in @game.register.bookings {
+    if (old @game).register.bookings.get(name) is some(before) {
+      charge = if result is :morning(report) { before.charge_for(report.night) } else { 0 }
+      after.owed_on(@game.today) == before.owed_on(old @game.today) + charge
+    } else {
+      after.rate == after.party.kind.share_of_list_price(after.site)
+        and after.owed_on(@game.today) == 0
+    }
+  }
+
+  // It pays that bill as it leaves. If it was flooded, it pays nothing and gets £100 a pitch.
+  claim every left in result.departures() {
+    (old @game).register.bookings.get(left.booking.party.name) is some(before)
+      and if result is :morning(report) {
+        left.settles_night(before, report.night, report.water)
+      } else {
+        left.paid == before.owed_on(@game.today) and left.damages == 0
+      }
+  }
+
+  // Nobody pays more than they were quoted, or is paid for staying.
+  claim every left in result.departures() {
+    (old @game).register.bookings.get(left.booking.party.name) is some(before)
+      and 0 <= left.paid <= before.rate * before.party.stay.nights()
+  }
 
   // Looking, being cautioned and being refused all leave the season as it was.
   claim if result is :page(_) | :options(_) | :caution(_) | :refused(_) | :nothing_to_confirm {
