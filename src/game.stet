@@ -8,10 +8,10 @@ import ./pitches { Site }
 import ./register { Booking, Register, Taken }
 import ./reviews { Luck, Rating, Review }
 import ./survey { Correction, Outlook, Warning }
-import ./weather { Night, Surge, Weather, season_nights }
+import ./weather { Night, Prediction, Surge, Weather, season_nights }
 
 // All of a season's chance is drawn at the start, so nothing that the player does can shift it.
-// It's private, so no screen can give it away.
+// The player only learns it from the telephone and the morning reports.
 data Fate { ground: Ground, weather: Weather, callers: List<List<Party>>, luck: List<Luck> }
 
 pub data Move { name: Text, from: Site, to: Site, had_pitched: Bool }
@@ -25,12 +25,15 @@ pub type Game {
   pub readonly register: Register = Register.new(),
   pub readonly reviews: List<Review> = [],
   pub readonly takings: Int = 0,
+  predictions: List<Prediction>,  // Issued each morning, so that no screen has to read `fate`.
   moves_today: List<Move> = [],
   waiting: List<Party> = [],  // Today's callers who haven't had an answer, in order.
 }
   // There are never more than three duckboards down, or two on one dip.
   claim @duckboards.size <= 3
   claim every dip in @duckboards { @duckboards.count_of(dip) == 1 }
+  // The predictions are never stale.
+  claim @predictions == @fate.weather.predictions(@today)
   // Nobody calls about a night that has passed.
   claim parties.call_in_time(@fate.callers)
   claim every party in @waiting { party.stay.first >= @today and not @is_over }
@@ -81,7 +84,12 @@ pub fn Game.new(seed: u32) -> Game {
     luck: List.filled_by(season_nights, _ => rng.below(10)),
   }
 
-  var game = Game { fate, survey: survey.rough_survey(fate.ground, edit rng) }
+  var game = Game {
+    fate,
+    survey: survey.rough_survey(fate.ground, edit rng),
+    predictions: fate.weather.predictions(1),
+  }
+
   game.waiting = game.todays_callers()
   game
 }
@@ -100,7 +108,28 @@ pub fn Game.outlook(self) -> Outlook {
   // Predictions go by the survey, and by the duckboards as they lie.
   claim result.survey == @survey and result.duckboards == @duckboards
 
-  survey.outlook(@survey, @duckboards, @fate.weather, @today)
+  Outlook { survey: @survey, duckboards: @duckboards, predictions: @predictions }
+}
+
+// The two seasons agree on all that the player may know. They can differ in the real ground, the
+// real wind, later forecasts, and who and how many are still to call.
+pub spec fn Game.looks_like(self, other: Game) -> Bool {
+  @today == other.today
+    and @is_over == other.is_over
+    and @survey == other.survey
+    and @duckboards == other.duckboards
+    and identical(@register, other.register)
+    and @reviews == other.reviews
+    and @takings == other.takings
+    and @moves_today == other.moves_today
+    and @waiting.first() == other.waiting.first()
+    and @fate.weather.looks_like(other.fate.weather, @today)
+}
+
+pub proof fn predictions_give_nothing_away(season: Game, other: Game) {
+  require season.looks_like(other)
+  claim season.predictions == other.predictions
+  claim season.outlook() == other.outlook()
 }
 
 // The part of a party's stay that's still to come.
@@ -306,6 +335,7 @@ pub fn Game.pass_night(edit self) -> Report {
   }
 
   if @today == season_nights { @is_over = true } else { @today += 1 }
+  @predictions = @fate.weather.predictions(@today)
   for departure in report.departures { @settle(departure) }
   if not @is_over { @waiting = @todays_callers() }
   report

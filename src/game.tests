@@ -19,7 +19,7 @@ pub fn staged(tides: [Int], callers: [Party]) -> Game {
     }
   }
 
-  Game { fate, survey: Ground.usual(), waiting: callers }
+  Game { fate, survey: Ground.usual(), predictions: fate.weather.predictions(1), waiting: callers }
 }
 
 test "calls are answered one at a time" {
@@ -47,6 +47,7 @@ test "a stay that will flood is held back until that very caution has been seen"
 test "a caution counts the forecast wind" {
   var game = staged([440], [party("Ito", :couple, 1, 1)])
   game.fate.weather.nights[0].forecast = :gale
+  game.predictions = game.fate.weather.predictions(1)
   expect game.accept(site("A"), none) is :held_back(caution)
     and caution.warnings == [Warning { night: 1, level: 475, impact: :flooded }]
 }

@@ -86,6 +86,14 @@ pub fn show(reply: Reply, season: Game) -> Text {
   }
 }
 
+pub proof fn screens_give_nothing_away(season: Game, other: Game, reply: Reply, seed: u32) {
+  require season.looks_like(other)
+  claim opening(season, seed) == opening(other, seed)
+  claim show(reply, season) == show(reply, other)
+
+  game.predictions_give_nothing_away(season, other)
+}
+
 // After a change, the evening's warnings are short enough to repeat, but a call's table isn't.
 fn update(season: Game) -> Text {
   party = season.caller() else return desk.next_business(season)

@@ -3,7 +3,7 @@ import random
 import ./grid { Square, square_count }
 import ./ground { Dip, Ground, HighWater, Impact }
 import ./pitches { Site }
-import ./weather { Night, Prediction, Weather }
+import ./weather { Night, Prediction }
 
 // The most that a surveyed height can be out by, in centimeters.
 pub const most_error = 12
@@ -41,11 +41,6 @@ pub fn read_tidemark(edit survey: Ground, real: Ground, level: Int) -> List<Corr
 // wind, so a prediction can't give them away.
 pub data Outlook { survey: Ground, duckboards: List<Dip>, predictions: List<Prediction> }
   where predictions.size == weather.season_nights
-
-pub fn outlook(survey: Ground, duckboards: [Dip], season: Weather, today: Night) -> Outlook {
-  predictions = List.filled_by(weather.season_nights, at => season.predict(at + 1, today))
-  Outlook { survey, duckboards, predictions }
-}
 
 pub fn Outlook.level(self, night: Night) -> Int { @predictions[night - 1].level() }
 

@@ -77,8 +77,21 @@ pub fn Weather.on(self, night: Night) -> NightWeather { @nights[night - 1] }
 // The level that the sea really reaches.
 pub fn NightWeather.level(self) -> Int { @tide + @surge.rise }
 
+// The two have the same tide table, and the same forecast for tonight and the two nights after.
+pub spec fn Weather.looks_like(self, other: Weather, today: Night) -> Bool {
+  every night in 1..=season_nights {
+    (ours, theirs) = (@nights[night - 1], other.nights[night - 1])
+    ours.tide == theirs.tide and if today <= night <= today + 2 { ours.forecast == theirs.forecast }
+  }
+}
+
 pub fn Weather.predict(self, night: Night, today: Night) -> Prediction {
   weather = @on(night)
   is_forecast = today <= night < today + forecast_nights
   Prediction { tide: weather.tide, wind: if is_forecast { weather.forecast } else { none } }
+}
+
+// The whole season, as it's predicted today.
+pub fn Weather.predictions(self, today: Night) -> List<Prediction> {
+  List.filled_by(season_nights, at => @predict(at + 1, today))
 }
