@@ -302,6 +302,14 @@ fn Game.settle(edit self, departure: Departure) {
 
 // Lets the tide come in, and opens the next day.
 pub fn Game.pass_night(edit self) -> Report {
+  claim if old @is_over {
+    fails :season_is_over
+  } else if (old self).caller() is some(party) {
+    fails :still_calling(party)
+  } else {
+    succeeds
+  }
+
   // The night's water is the flood of the real ground, at the level that the sea really reached.
   claim if succeeds {
     result.night == old @today

@@ -187,3 +187,29 @@ test "there are three duckboards, and one has to be lifted to be used again" {
   game.lay_duckboard(3)
   expect game.pass_night().sleeps[0].impact == :dry
 }
+
+// This season with another's secrets: its ground, its winds, its later forecasts, its luck, and the
+// kinds, nights and number of those who are still to call.
+pub fn with_secrets_of(season: Game, seed: u32) -> Game {
+  fate = Game.new(seed).fate
+  var twin = season
+  (twin.fate.ground, twin.fate.luck) = (fate.ground, fate.luck)
+  for at, weather in fate.weather.nights {
+    twin.fate.weather.nights[at].surge = weather.surge
+    if at + 1 > season.today + 2 { twin.fate.weather.nights[at].forecast = weather.forecast }
+  }
+
+  twin.predictions = twin.fate.weather.predictions(season.today)
+  twin.fate.callers =
+    fate.callers.map(day => day.map(later => Party { ..later, name: "Mc{later.name}" }))
+  if season.caller() is some(caller) { twin.waiting = [caller] + twin.todays_callers() }
+  twin
+}
+
+// The same, except that tonight's sea comes as high, over the same ground.
+pub fn with_later_secrets_of(season: Game, seed: u32) -> Game {
+  var twin = with_secrets_of(season, seed)
+  twin.fate.ground = season.fate.ground
+  twin.fate.weather.nights[season.today - 1] = season.fate.weather.on(season.today)
+  twin
+}

@@ -1,6 +1,7 @@
 // These tests play whole seasons at random, and keep their own books from what each reply says.
 import random
 import ./commands { parse }
+import ./game { with_later_secrets_of, with_secrets_of }
 import ./session { Session }
 import ./pitches
 
@@ -145,5 +146,25 @@ test "in any season, a table offers just the sites that can be had, and marks th
     } else if reply is :booked(_) and playing.game.caller() is not none {
       expect_table_is_true(playing, show(reply, playing.game), "book")
     }
+  }
+}
+
+test "in any season, a command gets the same answer whatever the secrets are" (seed: u32) {
+  set_time_limit(120s)
+  var rng = random.new(seed), playing = Session.new(Game.new(seed))
+  while not playing.game.is_over {
+    before = playing.game
+    command = parse(random_line(before, edit rng))
+    reply = playing.handle(command)
+    other_seed = u32(rng.below(1000))
+    if reply is :morning(report) {
+      var twin = with_later_secrets_of(before, other_seed)
+      expect twin.pass_night() == report
+    } else if command is not :confirm {  // A new session has no caution to confirm.
+      var twin = Session.new(with_secrets_of(before, other_seed))
+      expect twin.handle(command) == reply
+    }
+
+    expect show(reply, with_secrets_of(playing.game, other_seed)) == show(reply, playing.game)
   }
 }

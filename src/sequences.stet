@@ -1,5 +1,5 @@
-// What several commands in a row can do. The game never calls these functions, which are here for
-// their claims.
+// Rules that take more than one command to state. The game never calls these functions, which are
+// here for their claims.
 part of session
 
 // The session after the player lifts every duckboard, and then lays one on each of these dips.
@@ -58,4 +58,40 @@ pub proof fn laying_gives_what_was_supposed(
       duckboards,
     )
   }
+}
+
+spec fn Session.looks_like(self, other: Session) -> Bool {
+  @game.looks_like(other.game) and @shown == other.shown
+}
+
+// Gives one command in two seasons that the player can't tell apart.
+pub fn handle_in_both(edit one: Session, edit other: Session, command: Command) -> (Reply, Reply) {
+  proved require one.looks_like(other)
+
+  // Only a morning report can differ. No caution or refusal does.
+  claim result.0 == result.1 or (result.0 is :morning(_) and result.1 is :morning(_))
+
+  // They go on looking alike until the night passes, or answering a call brings different callers.
+  claim one.looks_like(other)
+    or result.0 is :morning(_)
+    or (result.0 is :booked(_) | :turned_away(_) and one.game.caller() != other.game.caller())
+
+  proof game.predictions_give_nothing_away(one.game, other.game)
+  reply = one.handle(command)
+  other_reply = other.handle(command)
+
+  // The search is only short enough if it takes the commands a few at a time.
+  spec has_new_caller =
+    reply is :booked(_) | :turned_away(_) and one.game.caller() != other.game.caller()
+  spec agree = reply == other_reply and (one.looks_like(other) or has_new_caller)
+  prove if command is :look(_) | :options(_) | :quit { agree }
+  prove if command is :lay(_) | :lift(_) { agree }
+  prove if command is :refuse { agree }
+  prove if command is :cancel(_) { agree }
+  prove if command is :book(_) { agree }
+  prove if command is :move(_, _) { agree }
+  prove if command is :confirm { agree }
+  prove (reply is :morning(_)) == (other_reply is :morning(_))
+  prove if command is :night and reply is not :morning(_) { agree }
+  (reply, other_reply)
 }
