@@ -199,6 +199,21 @@ fn write_in(edit book: Register, booking: Booking) {
 }
 
 pub fn Game.accept(edit self, site: Site, seen: Caution?) -> Placing {
+  claim if succeeds and result is :placed(booking) {
+    due = (old self).caution(booking.party, site)
+    (due.warnings.is_empty() or seen == due)
+      and old @waiting == [booking.party] + @waiting
+      and booking.site == site
+      and not (old @register).bookings.has(booking.party.name)
+      and @register.bookings.get(booking.party.name) == booking
+      and @register.differs_only_in(booking.party.name, old @register)
+  } else {
+    identical(self, old self)
+  }
+
+  claim succeeds == ((old self).caller() is some(caller) and (old self).is_free_for(caller, site))
+  claim if succeeds and result is :held_back(given) { seen != given }
+
   party = @caller() else fail Refusal.nobody_is_calling
   if @vet(party, site, seen) is some(caution) { return :held_back(caution) }
 
@@ -209,6 +224,8 @@ pub fn Game.accept(edit self, site: Site, seen: Caution?) -> Placing {
 }
 
 pub fn Game.turn_away(edit self) -> Party {
+  claim if succeeds { old @waiting == [result] + @waiting } else { @waiting.is_empty() }
+
   if @waiting.is_empty() { fail Refusal.nobody_is_calling }
   @waiting.remove(0)
 }
@@ -236,6 +253,26 @@ pub fn Game.has_pitched(self, party: Party) -> Bool { party.stay.first < @today 
 
 // Moves a party for the rest of its stay.
 pub fn Game.move(edit self, name: Str, site: Site, seen: Caution?) -> Placing {
+  claim if succeeds and result is :placed(booking) {
+    due = (old self).caution(booking.party, site)
+    (due.warnings.is_empty() or seen == due)
+      and (old @register).bookings.get(booking.party.name) is some(earlier)
+      and booking == Booking { ..earlier, site, visit: booking.visit }
+      and booking.visit.grievances.include(earlier.visit.grievances)
+      and @register.bookings.get(booking.party.name) == booking
+      and @register.differs_only_in(booking.party.name, old @register)
+  } else {
+    identical(self, old self)
+  }
+
+  claim if seen is some(given)
+      and given.party.name == name
+      and (old @register).has_elsewhere(given.party, site)
+      and (old self).is_free_for(given.party, site)
+      and given == (old self).caution(given.party, site) {
+    succeeds and result is :placed(booking) and booking.party == given.party
+  }
+
   before = @booking_of(name)
   if before.site == site { fail Refusal.already_there(before) }
   if @vet(before.party, site, seen) is some(caution) { return :held_back(caution) }
@@ -295,6 +332,12 @@ pub data Report {
   corrections: List<Correction>,
 }
 
+pub spec fn ends_the_stay(report: Report, booking: Booking) -> Bool {
+  is_flooded = night.is_under_water(booking.site, report.water)
+  booking.party.stay.last == report.night
+    or (booking.party.stay.includes(report.night) and is_flooded)
+}
+
 fn Game.settle(edit self, departure: Departure) {
   @takings += departure.paid - departure.damages
   @reviews.push(departure.review)
@@ -310,6 +353,39 @@ pub fn Game.pass_night(edit self) -> Report {
     succeeds
   }
 
+  claim if fails { identical(self, old self) }
+
+  // Just those whose stay is over, or whose site flooded, leave. Each is settled with once.
+  claim if succeeds {
+    every name, before in (old @register).bookings {
+      @register.bookings.has(name) != ends_the_stay(result, before)
+    }
+  }
+
+  claim if succeeds {
+    night.lists_who_left(result.departures, old @register, @register)
+      and @takings == old @takings + result.departures.sum(left => left.paid - left.damages)
+      and @reviews == old @reviews + result.departures.map(left => left.review)
+  }
+
+  claim if succeeds {
+    every left in result.departures {
+      (old @register).bookings.get(left.booking.party.name) is some(before)
+        and left.settles_night(before, result.night, result.water)
+        and left.reviews_all_of(before)
+    }
+  }
+
+  // The rest keep their bookings and their grievances, and have the night put on their bills.
+  claim every name, after in @register.bookings {
+    (old @register).bookings.get(name) is some(before)
+      and after == Booking { ..before, visit: after.visit }
+      and after.visit.grievances.include(before.visit.grievances)
+      and if succeeds {
+        after.owed_on(@today) == before.owed_on(old @today) + before.charge_for(old @today)
+      }
+  }
+
   // The night's water is the flood of the real ground, at the level that the sea really reached.
   claim if succeeds {
     result.night == old @today
@@ -321,6 +397,14 @@ pub fn Game.pass_night(edit self) -> Report {
   claim if succeeds and @fate.ground.high_water(result.level, @duckboards) returns high_water {
     every slept in result.sleeps { slept.impact == high_water.impact(slept.booking.site) }
   }
+
+  // The new day's calls go by the rating, with this morning's reviews counted.
+  claim if succeeds and not @is_over {
+    @today == old @today + 1
+      and @waiting.size == reviews.calls_in_a_day(reviews.rating(@reviews), @fate.luck[@today - 1])
+  }
+
+  claim if succeeds { @is_over == (old @today == 28) }
 
   if @is_over { fail Refusal.season_is_over }
   if @caller() is some(party) { fail Refusal.still_calling(party) }

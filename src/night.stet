@@ -23,6 +23,7 @@ pub fn sleep(booking: Booking, book: Register, night: Night, high_water: HighWat
   claim result.booking == Booking { ..booking, visit: result.booking.visit }
   claim result.impact == high_water.impact(booking.site)
   claim if booking.party.stay.includes(night) { is_charged_for(night, booking, result.booking) }
+  claim result.booking.visit.grievances.include(booking.visit.grievances)
 
   kind = booking.party.kind
   impact = high_water.impact(booking.site)
@@ -63,6 +64,11 @@ pub spec fn Departure.settles_night(self, booking: Booking, night: Night, water:
       and @paid == booking.owed_on(night) + booking.charge_for(night)
       and @damages == 0
   }
+}
+
+pub spec fn Departure.reviews_all_of(self, earlier: Booking) -> Bool {
+  @booking.visit.grievances.include(earlier.visit.grievances)
+    and @review.stars == reviews.stars(@booking.visit.grievances, @ending)
 }
 
 // Settles up with a party that leaves on this day. The day after the season's last night counts.
@@ -139,6 +145,17 @@ pub fn pass(edit book: Register, night: Night, high_water: HighWater) -> Afterma
   claim every left in result.departures {
     (old book.bookings).get(left.booking.party.name) is some(before)
       and left.settles_night(before, night, high_water.water)
+  }
+
+  // The night only adds to a party's grievances, and its review goes by all of them.
+  claim every name, before in old book.bookings {
+    if book.bookings.get(name) is some(after) {
+      after.visit.grievances.include(before.visit.grievances)
+    }
+  }
+
+  claim every left in result.departures {
+    (old book.bookings).get(left.booking.party.name) is some(before) and left.reviews_all_of(before)
   }
 
   // Everyone's night is judged against the evening's register, so that a party which leaves in the

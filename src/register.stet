@@ -57,6 +57,12 @@ pub spec fn Register.has_elsewhere(self, party: Party, site: Site) -> Bool {
   @bookings.get(party.name) is some(booking) and booking.party == party and booking.site != site
 }
 
+pub spec fn Register.differs_only_in(self, name: Str, before: Register) -> Bool {
+  every other: Text {
+    other == name or @bookings.get(other) == before.bookings.get(other)
+  }
+}
+
 pub fn Register.new() -> Register { Register {} }
 
 // Returns another party's booking that keeps this party off the site.

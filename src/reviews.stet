@@ -12,6 +12,14 @@ pub data Grievances {
   missed_wish: Bool = false,
 }
 
+pub spec fn Grievances.include(self, others: Grievances) -> Bool {
+  others.moves_before_arrival <= @moves_before_arrival
+    and others.moves_after_pitching <= @moves_after_pitching
+    and others.noisy_nights <= @noisy_nights
+    and others.cut_off_nights <= @cut_off_nights
+    and (@missed_wish or not others.missed_wish)
+}
+
 pub type Ending = finished | canceled | soaked
 
 pub fn stars(grievances: Grievances, ending: Ending) -> Stars {
@@ -36,10 +44,7 @@ pub fn stars(grievances: Grievances, ending: Ending) -> Stars {
 }
 
 pub proof fn trouble_never_improves_a_review(less: Grievances, more: Grievances, ending: Ending) {
-  require less.moves_before_arrival <= more.moves_before_arrival
-  require less.moves_after_pitching <= more.moves_after_pitching
-  require less.noisy_nights <= more.noisy_nights and less.cut_off_nights <= more.cut_off_nights
-  require more.missed_wish or not less.missed_wish
+  require more.include(less)
   claim stars(more, ending) <= stars(less, ending) <= stars(less, :finished)
 }
 
@@ -105,6 +110,12 @@ pub type Rating = Int where 10 <= it <= 50
 pub fn rating(reviews: [Review]) -> Rating {
   latest = reviews.last_items(10)
   latest.sum(review => Int(review.stars)) + 3 * (10 - latest.size)
+}
+
+pub proof fn better_reviews_never_lower_the_rating(worse: [Review], better: [Review]) {
+  require worse.size == better.size
+  require every at in 0..worse.size { worse[at].stars <= better[at].stars }
+  claim rating(worse) <= rating(better)
 }
 
 pub type Luck = Int where 0 <= it < 10

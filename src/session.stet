@@ -2,7 +2,7 @@
 part sequences
 
 import ./commands { Command, Page }
-import ./game { Caution, Game, Placing, Refusal, Report }
+import ./game { Caution, Game, Placing, Refusal, Report, ends_the_stay }
 import ./ground { Dip }
 import ./night { Departure }
 import ./parties { Party }
@@ -37,12 +37,6 @@ pub type Session { pub readonly game: Game, shown: Caution? = none }
   }
 
 pub fn Session.new(game: Game) -> Session { Session { game } }
-
-spec fn ends_the_stay(report: Report, booking: Booking) -> Bool {
-  is_flooded = night.is_under_water(booking.site, report.water)
-  booking.party.stay.last == report.night
-    or (booking.party.stay.includes(report.night) and is_flooded)
-}
 
 spec fn Reply.departures(self) -> [Departure] {
   match self {
@@ -165,6 +159,20 @@ pub fn Session.handle(edit self, command: Command) -> Reply {
     (old @game).register.bookings.get(left.booking.party.name) is some(before)
       and 0 <= left.paid <= before.rate * before.party.stay.nights()
   }
+
+  // No trouble is forgotten, and each party's review goes by all of it.
+  claim every name, before in (old @game).register.bookings {
+    if @game.register.bookings.get(name) is some(after) {
+      after.visit.grievances.include(before.visit.grievances)
+    }
+  }
+
+  claim every left in result.departures() {
+    (old @game).register.bookings.get(left.booking.party.name) is some(before)
+      and left.reviews_all_of(before)
+  }
+
+  claim @game.reviews == old @game.reviews + result.departures().map(left => left.review)
 
   // Looking, being cautioned and being refused all leave the season as it was.
   claim if result is :page(_) | :options(_) | :caution(_) | :refused(_) | :nothing_to_confirm {
