@@ -152,6 +152,18 @@ pub fn Game.caution(self, party: Party, site: Site) -> Caution {
     }
   }
 
+  // It lists those on which the path is cut too, and no night that's dry or outside the stay.
+  claim every tonight in max(party.stay.first, @today)..=party.stay.last {
+    @outlook().impact(site, tonight) is :dry
+      or result.warnings.has(@outlook().warning(site, tonight))
+  }
+
+  claim every warning in result.warnings {
+    warning.night >= @today
+      and party.stay.includes(warning.night)
+      and @outlook().impact(site, warning.night) is not :dry
+  }
+
   nights = @nights_left(party)
   Caution { party, site, warnings: @outlook().warnings(site, nights.first, nights.last) }
 }

@@ -15,6 +15,16 @@ Options is cli.Cli { seed as "--seed N" }
 
 // A failure to print ends the game, so nobody can confirm a caution that was never written.
 fn play(seed: u32) {
+  // Each reply's screen has been written in full before the next command is carried out.
+  claim before Session.handle(_, _) {
+    after Session.handle(_, _) returned reply {
+      any screens.show(shown, _) returned text {
+        shown == reply
+          and any io.write_stdout(written) returned _ { written == text.bytes + ['\n'] }
+      }
+    }
+  }
+
   var playing = Session.new(Game.new(seed)), input = io.stdin()
   io.write_stdout(screens.opening(playing.game, seed))
   while not playing.game.is_over {

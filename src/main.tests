@@ -124,3 +124,18 @@ test "the rules say what each mark in the table means" with scenarios {
     ]
   })
 }
+
+test "a caution outlasts a line that isn't a command, but not one that is" with scenarios {
+  with_tool(() => {
+    (line, answer) = each(
+      ("yse", "That isn't a command."),
+      ("book", "Type book SITE"),
+      ("book CD", "A site is a pitch"),
+      ("lay 13", "The dips are numbered"),
+    )
+
+    expect last_reply(1676, "book DE\n", line).starts_with(answer)
+    expect last_reply(1676, "book DE\n{line}\n", "yes").starts_with("Booked: Novak has DE")
+    expect last_reply(1676, "book DE\n?\n", "yes") == "There's nothing to say yes to.\n\n"
+  })
+}

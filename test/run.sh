@@ -18,4 +18,15 @@ grep -q 'WET SLEEPING BAGS' out
 grep -q "That isn't a command" out
 grep -q 'You hang up your waders' out
 
+# The game exits with 1 if it can't read or write.
+code=0
+"$PROGRAM" < . > out 2> errors || code=$?
+[ "$code" = 1 ]
+grep -q '^campground: ' errors
+
+code=0
+echo quit | "$PROGRAM" 1< moves 2> errors || code=$?
+[ "$code" = 1 ]
+grep -q '^campground: ' errors
+
 "$PROGRAM" --help | grep -q -- --seed
