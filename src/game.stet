@@ -32,7 +32,8 @@ pub type Game {
   // There are never more than three duckboards down, or two on one dip.
   claim @duckboards.size <= 3
   claim every dip in @duckboards { @duckboards.count_of(dip) == 1 }
-  // The predictions are never stale.
+  // The survey is at most 12 cm out, as the rules page says, and the predictions are never stale.
+  claim @survey.is_within(12, @fate.ground)
   claim @predictions == @fate.weather.predictions(@today)
   // Nobody calls about a night that has passed.
   claim parties.call_in_time(@fate.callers)
@@ -307,7 +308,7 @@ pub fn Game.cancel(edit self, name: Str) -> Departure {
   booking = @booking_of(name)
   departure = night.check_out(booking, :canceled, @today)
   @register.remove(booking.party.name)
-  @settle(departure)
+  @settle([departure])
   departure
 }
 
@@ -350,9 +351,9 @@ pub spec fn ends_the_stay(report: Report, booking: Booking) -> Bool {
     or (booking.party.stay.includes(report.night) and is_flooded)
 }
 
-fn Game.settle(edit self, departure: Departure) {
-  @takings += departure.paid - departure.damages
-  @reviews.push(departure.review)
+fn Game.settle(edit self, departures: [Departure]) {
+  @takings += departures.sum(left => left.paid - left.damages)
+  @reviews.append(departures.map(left => left.review))
 }
 
 // Lets the tide come in, and opens the next day.
@@ -440,7 +441,7 @@ pub fn Game.pass_night(edit self) -> Report {
 
   if @today == season_nights { @is_over = true } else { @today += 1 }
   @predictions = @fate.weather.predictions(@today)
-  for departure in report.departures { @settle(departure) }
+  @settle(report.departures)
   if not @is_over { @waiting = @todays_callers() }
   report
 }

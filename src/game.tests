@@ -213,3 +213,13 @@ pub fn with_later_secrets_of(season: Game, seed: u32) -> Game {
   twin.fate.weather.nights[season.today - 1] = season.fate.weather.on(season.today)
   twin
 }
+
+test "the morning's correction goes into the survey, and into the next caution" {
+  var game = staged([465, 465], [])
+  pitch_a = site("A").first.square
+  game.survey.heights[pitch_a] = 470
+  ito = party("Ito", :couple, 2, 2)
+  expect game.caution(ito, site("A")).warnings[0].impact == :cut_off
+  expect game.pass_night().corrections == [Correction { square: pitch_a, was: 470, now: 460 }]
+  expect game.caution(ito, site("A")).warnings[0].impact == :flooded
+}

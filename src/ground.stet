@@ -80,8 +80,15 @@ pub fn Ground.usual() -> Ground {
   Ground { heights }
 }
 
+pub spec fn Ground.is_within(self, most: Int, other: Ground) -> Bool {
+  every square in 0..square_count { -most <= @heights[square] - other.heights[square] <= most }
+}
+
 // Returns this ground with each dip and pitch up to `most` higher or lower.
 pub fn Ground.roughen(self, most: Int, edit rng: random.Rng) -> Ground {
+  require most >= 0
+  claim result.is_within(most, self)
+
   var heights = @heights
   for square, surface in surfaces {
     if surface is :dip(_) | :pitch(_) { heights[square] += rng.between(-most, most) }

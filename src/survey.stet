@@ -18,6 +18,12 @@ pub fn rough_survey(real: Ground, edit rng: random.Rng) -> Ground {
 // Measures again each square where the water contradicts the survey. Ground that the water never
 // came near says nothing about its height.
 pub fn read_tidemark(edit survey: Ground, real: Ground, level: Int) -> List<Correction> {
+  // A height is only ever changed to the right one.
+  claim every square in 0..square_count {
+    survey.heights[square] == (old survey).heights[square]
+      or survey.heights[square] == real.heights[square]
+  }
+
   water = real.flood(level)
   var corrections = List<Correction>()
   for square in 0..square_count {

@@ -33,3 +33,16 @@ test "the wind sometimes pushes the water well above its prediction, but not mos
 
   expect 100 <= surprises <= 400
 }
+
+test "about one forecast in five is off, and never by more than a step" {
+  var wrong = 0
+  for seed in u32(0)..100 {
+    for night in weather_for(seed).nights {
+      steps = (Int(night.forecast) - Int(night.surge.wind)).abs()
+      expect steps <= 1 and night.surge.rise <= 60
+      wrong += steps
+    }
+  }
+
+  expect 15 <= wrong / season_nights <= 25
+}
