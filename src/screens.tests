@@ -2,6 +2,7 @@
 import random
 import ./commands { parse }
 import ./game { with_later_secrets_of, with_secrets_of }
+import ./parties { Kind }
 import ./session { Session }
 import ./pitches
 
@@ -24,7 +25,41 @@ fn random_line(season: Game, edit rng: random.Rng) -> Text {
 }
 
 // A party, as the test has it in its books. `ground` is the letters of its pitches.
-data Guest { ground: Text, first: Int, last: Int, percent: Int, quote: Int, owes: Int = 0 }
+data Guest {
+  kind: Kind,
+  ground: Text,
+  first: Int,
+  last: Int,
+  quote: Int,
+  owes: Int = 0,
+  stars_lost: Int = 0,
+  missed_wish: Bool = false,
+}
+
+fn Guest.stars(self, from: Int) -> Int {
+  max(from - @stars_lost - (if @missed_wish { 1 } else { 0 }), 1)
+}
+
+table wished_for(kind: Kind) -> Str {
+  :couple or :surfers or :reunion => "ABCDE"
+  :family or :birders             => "FGH"
+  :students or :cyclists          => "ABCDEFGHIJKL"
+}
+
+table percent(kind: Kind) -> Int {
+  :couple              => 140
+  :birders or :reunion => 120
+  :family or :cyclists => 100
+  :surfers             => 80
+  :students            => 60
+}
+
+fn Guest.wakes(self, sleeper: Guest) -> Bool {
+  rows = "ABC DE FGH IJKL"
+  @kind is :surfers | :students | :reunion
+    and sleeper.kind is :couple | :family | :birders
+    and (rows.contains(@ground + sleeper.ground) or rows.contains(sleeper.ground + @ground))
+}
 
 table list_price(letter: u8) -> Int {
   'A'        => 50
@@ -34,9 +69,9 @@ table list_price(letter: u8) -> Int {
   else       => 15
 }
 
-fn price(letters: Str, percent: Int) -> Int { letters.bytes.sum(list_price) * percent / 100 }
+fn price(letters: Str, kind: Kind) -> Int { letters.bytes.sum(list_price) * percent(kind) / 100 }
 
-data Books { guests: Map<Text, Guest> = Map(), takings: Int = 0 }
+data Books { guests: Map<Text, Guest> = Map(), takings: Int = 0, stars: Map<Text, Int> = Map() }
 
 fn Books.note(edit self, reply: Reply) {
   match reply {
@@ -44,17 +79,23 @@ fn Books.note(edit self, reply: Reply) {
       (party, letters) = (booking.party, booking.site.name())
       expect not @guests.has(party.name)
       @guests[party.name] = Guest {
+        kind: party.kind,
         ground: letters,
         first: party.stay.first,
         last: party.stay.last,
-        percent: party.kind.percent,
-        quote: price(letters, party.kind.percent),
+        quote: price(letters, party.kind),
       }
     }
-    :moved(booking) => @guests[booking.party.name].ground = booking.site.name()
+    :moved(booking) => {
+      edit guest = @guests[booking.party.name]
+      guest.ground = booking.site.name()
+      has_slept = guest.owes > 0
+      guest.stars_lost += if has_slept { 2 } else { 1 }
+    }
     :canceled(departure) => {
       guest = @guests.swap_remove(departure.booking.party.name) else panic("it was booked")
       @takings += guest.owes
+      @stars[departure.booking.party.name] = guest.stars(2)
     }
     :morning(report) => @note_night(report)
     else => {}
@@ -62,6 +103,7 @@ fn Books.note(edit self, reply: Reply) {
 }
 
 fn Books.note_night(edit self, report: game.Report) {
+  in_camp = @guests.values().filter(guest => guest.first <= report.night <= guest.last)
   var occupied = Set<u8>()
   for name in @guests.keys() {
     edit guest = @guests[name]
@@ -71,12 +113,21 @@ fn Books.note_night(edit self, report: game.Report) {
       occupied.add(letter)
     }
 
-    guest.owes += min(guest.quote, price(guest.ground, guest.percent))
+    guest.owes += min(guest.quote, price(guest.ground, guest.kind))
+    if not wished_for(guest.kind).contains(guest.ground) { guest.missed_wish = true }
+    if in_camp.any(other => other.wakes(guest)) { guest.stars_lost += 1 }
+    slept = report.sleeps.first_where(each => each.booking.party.name == name)
+      else panic("everyone in camp is in the report")
+    if slept.impact is :cut_off and guest.kind is not :birders | :surfers | :students {
+      guest.stars_lost += 1
+    }
+
     is_soaked = pitches.Pitch.all.any(
       pitch => guest.ground.contains(pitch.letter()) and report.water[pitch.square] is not none
     )
     if is_soaked or guest.last == report.night {
       @takings += if is_soaked { -100 * guest.ground.size } else { guest.owes }
+      @stars[name] = if is_soaked { 1 } else { guest.stars(5) }
       _ = @guests.swap_remove(name)
     }
   }
@@ -113,6 +164,7 @@ test "in any season, the books balance and every flood was on the screen before"
   }
 
   expect books.guests.is_empty()
+  expect Map.of(playing.game.reviews, review => (review.name, Int(review.stars))) == books.stars
 }
 
 // Tries the command on every site, with a `yes` after any caution, and compares the table with
