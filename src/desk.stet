@@ -112,14 +112,22 @@ fn remarks(season: Game, party: Party, site: Site) -> Text {
 }
 
 fn warning_line(site: Site, warning: Warning) -> Text {
+  claim result.starts_with("night {warning.night}: ") and result.ends_with("m")
+
   trouble = if warning.impact is :flooded { "FLOODS" } else { "is cut off" }
   "night {warning.night}: {site.name()} {trouble}, with the water at {meters(warning.level)} m"
 }
 
 pub fn caution(given: Caution) -> Text {
+  // Every warning is printed.
+  claim every warning in given.warnings { result.contains("  {warning_line(given.site, warning)}") }
+
+  lines = given.warnings.map(warning => "  {warning_line(given.site, warning)}")
+  prove every line in lines { line.ends_with("m") }
+  prove every line in lines { line.trim_end() == line }
   screen(
     ["Wait! There's trouble predicted for {given.party.name}:"]
-      + given.warnings.map(warning => "  {warning_line(given.site, warning)}")
+      + lines
       + ["Type `yes` to go ahead anyway, or `no` to think again."]
   )
 }

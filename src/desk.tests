@@ -114,3 +114,13 @@ test "lift and lay turn a cut night dry, wherever the duckboards were" {
   playing = playing.relaid([4, 6, 7])
   expect night_mark(playing.game.outlook(), site("D"), 1) == "dry"
 }
+
+test "a caution has a line for each night of trouble, however many there are" {
+  nights = each(1..=weather.season_nights)
+  ito = party("Ito", :couple, 1, nights)
+  lines = caution(staged(List.filled(nights, 490), [ito]).caution(ito, site("C"))).lines()
+  expect lines.size == nights + 2
+  for tonight in 1..=nights {
+    expect lines[tonight] == "  night {tonight}: C FLOODS, with the water at 4.90 m"
+  }
+}

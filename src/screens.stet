@@ -67,6 +67,8 @@ fn start_of_day(season: Game) -> Text {
 
 // `season` is as the command left it.
 pub fn show(reply: Reply, season: Game) -> Text {
+  claim if reply is :caution(caution) { result == desk.caution(caution) }
+
   match reply {
     :page(page) => show_page(page, season)
     :options(booking) => desk.options(season, booking)

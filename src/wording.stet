@@ -25,7 +25,11 @@ pub fn prediction(predicted: Prediction) -> Text {
 }
 
 // Joins lines into a screen, without the padding that a table leaves at their ends.
-pub fn screen(lines: [Text]) -> Text { lines.map(line => "{line.trim_end()}\n").join("") }
+pub fn screen(lines: [Text]) -> Text {
+  claim every line in lines { result.contains(line.trim_end()) }
+
+  lines.map(line => "{line.trim_end()}\n").join("")
+}
 
 expect meters(405) == "4.05" and pounds(1200) == "£1,200" and rating(38) == "3.8 stars"
 expect pounds(-100) == "-£100"
