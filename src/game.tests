@@ -121,6 +121,12 @@ test "a loud party on its last night still wakes the light sleepers next door, a
   expect game.stars() == [4, 5, 4, 3]  // All but the cyclists also missed their wish.
 }
 
+test "surfers, students and reunions wake couples, families and birdwatchers, and nobody else does" {
+  (noisy, sleeper) = (each(parties.Kind.all), each(parties.Kind.all))
+  expect night.keeps_awake(noisy, sleeper)
+    == (noisy is :surfers | :students | :reunion and sleeper is :couple | :family | :birders)
+}
+
 test "the season ends after its last night, with everyone checked out" {
   var game = booked([], [(party("Ito", :cyclists, 28, 28), "I")])
   for _ in 0..season_nights { _ = game.skip_to_morning() }
@@ -223,3 +229,5 @@ test "the morning's correction goes into the survey, and into the next caution" 
   expect game.pass_night().corrections == [Correction { square: pitch_a, was: 470, now: 460 }]
   expect game.caution(ito, site("A")).warnings[0].impact == :flooded
 }
+
+pub fn with_takings(takings: Int) -> Game { Game { ..staged([], []), takings } }

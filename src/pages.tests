@@ -54,3 +54,8 @@ test "the reviews are listed under the rating" {
 
     """
 }
+
+test "the chart reaches the last night that anyone can ask for" {
+  lines = bookings(booked([], [(party("Ito", :surfers, 8, 13), "A")])).lines()
+  expect lines[0].ends_with(" 13") and lines[1].count("Ito") == 6
+}

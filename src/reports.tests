@@ -1,5 +1,5 @@
 import ./fixtures { party, site }
-import ./game { booked }
+import ./game { booked, with_takings }
 import ./wardens { Style, play }
 
 test "a report covers moves, cut paths, noise and wet sleeping bags" {
@@ -41,6 +41,10 @@ test "a night without trouble says so" {
 test "the lease is paid only if the takings reach it" {
   expect verdict((lease - 1) * 100 / lease).contains("won't cover")
   expect verdict(100).contains("is paid")
+  expect closing(with_takings(4999)).contains("won't cover")
+  expect closing(with_takings(5000)).contains("is paid")
+  expect closing(with_takings(6250)).contains("plenty over")
+  expect closing(with_takings(-100)).contains("rabbits")
 }
 
 fn leases_paid_in_twenty_seasons(style: Style) -> Int {

@@ -52,3 +52,22 @@ test "a tidemark says nothing of ground behind a dry sill" {
   survey.heights[site("G").first.square] = 447
   expect read_tidemark(edit survey, Ground.usual(), 440).is_empty()
 }
+
+test "a site is safe up to the height that's given for it, and no higher" (
+  seed: u32,
+  duckboards: List<Dip>,
+) {
+  var rng = random.new(seed)
+  known = Outlook {
+    ..outlook_for([], duckboards),
+    survey: rough_survey(Ground.generate(edit rng), edit rng),
+  }
+
+  for offered in pitches.sites_of_width(1) + pitches.sites_of_width(2) {
+    for worst in [Impact.dry, :cut_off] {
+      limit = known.safe_up_to(offered, worst)
+      expect Int(known.survey.high_water(limit, duckboards).impact(offered)) <= Int(worst)
+      expect Int(known.survey.high_water(limit + 1, duckboards).impact(offered)) > Int(worst)
+    }
+  }
+}
