@@ -123,7 +123,8 @@ pub fn caution(given: Caution) -> Text {
   claim every warning in given.warnings { result.contains("  {warning_line(given.site, warning)}") }
 
   lines = given.warnings.map(warning => "  {warning_line(given.site, warning)}")
-  prove every line in lines { line.ends_with("m") }
+
+  // None of them has padding for `screen` to take off.
   prove every line in lines { line.trim_end() == line }
   screen(
     ["Wait! There's trouble predicted for {given.party.name}:"]

@@ -137,14 +137,6 @@ pub proof fn reached_just_by_routes(trail: Trail, sources: Mask, open: Mask) {
   } by {
     trace_back(trail, square, sources, open)
   }
-
-  prove every square in 0..square_count {
-    every route: Route {
-      if route.leads_to(square, sources, open) { trail[square] is not none }
-    }
-  } by {
-    follow(trail, route, square, route.squares.size - 1, sources, open)
-  }
 }
 
 // Following a trail's numbers down gives a route.
@@ -170,13 +162,4 @@ proof fn trace_back(trail: Trail, end: Square, sources: Mask, open: Mask) {
       prove Route { squares: route.squares + [end] }.leads_to(end, sources, open)
     }
   }
-}
-
-// A route starts on the trail, and no step takes it off.
-proof fn follow(trail: Trail, route: Route, end: Square, at: Int, sources: Mask, open: Mask) {
-  require goes_all_the_way(trail, sources, open), route.leads_to(end, sources, open)
-  require 0 <= at < route.squares.size
-  claim trail[route.squares[at]] is not none
-
-  if at > 0 { follow(trail, route, end, at - 1, sources, open) }
 }

@@ -169,6 +169,8 @@ fn Ground.is_shallow(self, square: Square, level: Int) -> Bool {
 // Duckboards let guests walk over shallow water. They don't hold the water back.
 pub fn Ground.high_water(self, level: Int, duckboards: [Dip]) -> HighWater {
   claim result.water == @flood(level)
+
+  // A pitch is within reach just when a path joins it to the gate.
   claim every pitch: Pitch {
     grid.is_beside(result.walkable, pitch.square)
       == @has_path(pitch, level, result.water, duckboards)
@@ -182,11 +184,9 @@ pub fn Ground.high_water(self, level: Int, duckboards: [Dip]) -> HighWater {
   })
 
   walkable = grid.spread(gate, passable)
-  prove every square in 0..square_count { gate[square] == (surfaces[square] is :gate) }
-  prove every square in 0..square_count {
-    passable[square] == can_step_on(square, water, level - @heights[square], duckboards)
-  }
 
+  // A walk from the gate is a route over the passable squares, and `spread` follows just those.
+  prove every square in 0..square_count { gate[square] == (surfaces[square] is :gate) }
   proof grid.reached_just_by_routes(walkable, gate, passable)
   prove every walk: Route {
     if walk.is_unbroken() and surfaces[walk.squares[0]] is :gate and every square in walk.squares {

@@ -169,6 +169,7 @@ pub fn pass(edit book: Register, night: Night, high_water: HighWater) -> Afterma
         or (evening.bookings.get(other) is some(before) and is_charged_for(night, before, after))
     }
 
+    // A party is checked out in the same step that takes it off the register.
     invariant lists_who_left(aftermath.departures, evening, book)
 
     if not booking.party.stay.includes(night) { continue }
