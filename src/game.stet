@@ -142,6 +142,8 @@ pub fn Game.nights_left(self, party: Party) -> Stay {
 pub data Caution { party: Party, site: Site, warnings: List<Warning> }
 
 pub fn Game.caution(self, party: Party, site: Site) -> Caution {
+  claim result.party == party and result.site == site
+
   // It lists each night of the stay on which the predicted water floods the site on the survey.
   claim every tonight in @today..=party.stay.last {
     if tonight >= party.stay.first {
@@ -212,6 +214,7 @@ fn write_in(edit book: Register, booking: Booking) {
 }
 
 pub fn Game.accept(edit self, site: Site, seen: Caution?) -> Placing {
+  // It answers one call and adds one booking, or else changes nothing.
   claim if succeeds and result is :placed(booking) {
     due = (old self).caution(booking.party, site)
     (due.warnings.is_empty() or seen == due)
@@ -266,6 +269,7 @@ pub fn Game.has_pitched(self, party: Party) -> Bool { party.stay.first < @today 
 
 // Moves a party for the rest of its stay.
 pub fn Game.move(edit self, name: Str, site: Site, seen: Caution?) -> Placing {
+  // It changes one party's site, and no other booking, or else changes nothing.
   claim if succeeds and result is :placed(booking) {
     due = (old self).caution(booking.party, site)
     (due.warnings.is_empty() or seen == due)
@@ -278,6 +282,7 @@ pub fn Game.move(edit self, name: Str, site: Site, seen: Caution?) -> Placing {
     identical(self, old self)
   }
 
+  // A move to a free site goes through once its caution has been seen.
   claim if seen is some(given)
       and given.party.name == name
       and (old @register).has_elsewhere(given.party, site)

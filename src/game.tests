@@ -121,7 +121,7 @@ test "a loud party on its last night still wakes the light sleepers next door, a
   expect game.stars() == [4, 5, 4, 3]  // All but the cyclists also missed their wish.
 }
 
-test "surfers, students and reunions wake couples, families and birdwatchers, and nobody else does" {
+test "which kinds of party keep which awake" {
   (noisy, sleeper) = (each(parties.Kind.all), each(parties.Kind.all))
   expect night.keeps_awake(noisy, sleeper)
     == (noisy is :surfers | :students | :reunion and sleeper is :couple | :family | :birders)

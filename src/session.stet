@@ -119,6 +119,10 @@ pub fn Session.handle(edit self, command: Command) -> Reply {
   claim (result is :morning(_))
     == (command is :night and not old @game.is_over and (old @game).caller() is none)
 
+  // Nothing else changes the date.
+  claim result is :morning(_)
+    or (@game.today == old @game.today and @game.is_over == old @game.is_over)
+
   // A party whose stay ends, or whose site floods, does leave.
   claim if result is :morning(report) {
     every name, before in (old @game).register.bookings {

@@ -63,6 +63,11 @@ pub fn Outlook.impact(self, site: Site, night: Night) -> Impact {
     }
   }
 
+  claim if @level(night) returns level and @survey.flood(level) returns water {
+    (result is :flooded)
+      == (water[site.first.square] is not none or water[site.last.square] is not none)
+  }
+
   @high_water(night).impact(site)
 }
 
