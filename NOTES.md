@@ -5,6 +5,8 @@
   what the forecast wind usually adds, laid over the survey. The real water can still come higher.
 - The spec gives the game no end. Here it's one season of 28 nights, with a lease to pay from the
   takings. A season isn't saved.
+- Should the next caller be hidden from a player who replays? Here it isn't: the opening screen
+  names the season's seed, and the same seed brings the same weather and callers.
 
 ## Rules that must always hold
 1. No two parties hold the same ground on the same night.
@@ -16,6 +18,13 @@
 7. Looking things up, or a command that's refused, never changes the season.
 8. When a night shows `cut`, I can lay my duckboards so that it shows `dry`.
 9. When a night shows `deep`, no way of laying them makes it show `dry`.
+10. A site that isn't flooded is cut off just when one of its pitches has no path from the gate.
+11. I never have more than three duckboards down, and I can move them to any dips.
+12. A party whose stay ends, or whose site floods while it's there, leaves. My takings change only
+    by the bills and damages of those who leave.
+13. I can give a party any free site of the right width. If I'm cautioned, `yes` goes through.
+14. Nothing that I'm shown gives away the real ground, the real wind or the next caller before the
+    tide or the telephone does.
 
 ## Other rules
 - Water covers ground that's strictly below it, and doesn't cross corners. There's one high water a

@@ -25,25 +25,56 @@ say. Before that you can `lay 3` a duckboard, `move Drake DE` or look at the `ma
 `help` lists the commands, and `rules` says what guests will and won't forgive.
 
 ## What's proved
-- No two parties in the register hold the same pitch on the same night.
+These hold for every season and every command. They start once a line has been read as a command,
+and they don't rule out a crash. `stet prove --list-claims` gives their exact words.
+
+**The sea and the paths**
 - A flood covers only ground that's lower than the water and is joined to the sea by other flooded
   ground, and it covers all such ground.
-- A party is booked or moved onto a site that's predicted to flood only by a `yes`, straight after a
-  caution that lists every such night. Printing the caution is only tested.
+- A site that isn't flooded is cut off just when one of its pitches has no path from the gate. A
+  path crosses water only on a duckboard, where it's at most 40 cm deep. That goes for predictions
+  and for the real night. That the map has its paths in the right places is only tested.
 - A night is marked `cut` only if some way of laying three duckboards would have it predicted `dry`,
-  and `deep` only if no way would. Which paths a given way of laying them opens, the `lay` and
-  `lift` commands, and printing the marks are only tested.
+  and `deep` only if no way would. Putting the marks in the table is only tested.
+- There are never more than three duckboards down, and only `lay` and `lift` move them. Those two
+  can reach any way of laying three, and the prediction is then the one that `cut` counted on.
+- The survey is never more than 12 cm out, and a correction always gives the true height.
+
+**Bookings**
+- No two parties hold the same pitch on the same night, or have the same name.
+- A caller can be booked, and a party moved, just where the site is free and of the right width. It
+  happens at once if no trouble is predicted, and otherwise on `yes`.
+- A party gets a site that's predicted to flood or be cut off only by a `yes`, straight after a
+  caution that has a line for every such night. The caution has been written out before the `yes`
+  is carried out. What a line says after its night is only tested.
 - A party keeps its site, its nights and its rate, unless you move it or cancel it, its stay ends, or
-  its site floods while it's there. This relies on no two callers having the same name, which is
-  checked at each booking.
-- A bill is never more than the booked rate for the whole stay, and a flooded party's is nothing.
-  The exact bills, and adding them up, are only tested.
-- More trouble never earns more stars, and a higher rating never brings fewer calls for the same
-  luck. Counting the trouble, and getting from the reviews to the day's callers, are only tested.
+  its site floods while it's there. In the last three cases it does leave, and nobody is left at
+  the end of the season.
+- `night` goes through just when the day's calls are answered and the season isn't over.
 - Looking something up, being cautioned or being refused leaves the season as it was.
 
+**Money and reviews**
+- The takings change only by the bills and damages of those who leave, each counted once.
+- Each night adds the lower of the quoted rate and that night's site's price to a party's bill. So a
+  bill is never negative, or more than the booked rate for the whole stay. A flooded party pays
+  nothing and gets £100 a pitch, and nobody else gets anything.
+- A review goes by all the trouble that was counted, and more trouble never earns more stars. Better
+  reviews never lower the rating, and a higher rating never brings fewer calls for the same luck.
+  Counting the trouble is only tested.
+
+**What you aren't told**
+- No prediction, page, caution or refusal depends on the real ground, the real wind, a forecast that
+  isn't out yet, or who is still to call, except through what you already know, such as the survey.
+  Answering a call shows the next caller, and a morning report shows that night's water. That the
+  report gives away nothing of later nights, or of ground that the water didn't come near, is only
+  tested.
+
 ## What's only tested
-Which paths are cut, what duckboards bridge, noise, the weather, corrections to the survey, reading
-commands, and everything that's printed. Random seasons are checked against a separate set of books,
-and simulated wardens check that care usually pays the lease, while greed and timidity seldom do.
-Indexes and arithmetic that aren't proved safe are checked as the game runs.
+The map and the price list, the tides and winds and the water level that's predicted from them, which
+heights get corrected, noise, reading commands, exit codes, and the wording and layout of what's
+printed. Random seasons are checked against a separate set of books, for money and for stars, and
+their tables against what `book` and `move` then do. Simulated wardens check that care usually pays
+the lease, while greed and timidity seldom do.
+
+## What's checked as the game runs
+Indexes, ranges and arithmetic that aren't proved safe. A failed check stops the game.
