@@ -1,4 +1,4 @@
-import ./fixtures { party }
+import ./fixtures { party, site }
 import ./game { booked }
 
 fn busy_season() -> Game {
@@ -58,4 +58,11 @@ test "the reviews are listed under the rating" {
 test "the chart reaches the last night that anyone can ask for" {
   lines = bookings(booked([], [(party("Ito", :surfers, 8, 13), "A")])).lines()
   expect lines[0].ends_with(" 13") and lines[1].count("Ito") == 6
+}
+
+test "the bookings give the price that a moved party now pays" {
+  var season = booked([], [(party("Drake", :family, 1, 4), "DE")])
+  (to, price) = each(("IJ", "£30"), ("AB", "£85"))
+  _ = season.move("Drake", site(to), none)
+  expect bookings(season).ends_with("Drake     a family     {to} nights 1-4    {price} a night\n")
 }
