@@ -71,6 +71,8 @@ table list_price(letter: u8) -> Int {
 
 fn price(letters: Str, kind: Kind) -> Int { letters.bytes.sum(list_price) * percent(kind) / 100 }
 
+fn Guest.rate_on(self, letters: Str) -> Int { min(@quote, price(letters, @kind)) }
+
 data Books { guests: Map<Text, Guest> = Map(), takings: Int = 0, stars: Map<Text, Int> = Map() }
 
 fn Books.note(edit self, reply: Reply) {
@@ -113,7 +115,7 @@ fn Books.note_night(edit self, report: game.Report) {
       occupied.add(letter)
     }
 
-    guest.owes += min(guest.quote, price(guest.ground, guest.kind))
+    guest.owes += guest.rate_on(guest.ground)
     if not wished_for(guest.kind).contains(guest.ground) { guest.missed_wish = true }
     if in_camp.any(other => other.wakes(guest)) { guest.stars_lost += 1 }
     slept = report.sleeps.first_where(each => each.booking.party.name == name)
@@ -165,6 +167,44 @@ test "in any season, the books balance and every flood was on the screen before"
 
   expect books.guests.is_empty()
   expect Map.of(playing.game.reviews, review => (review.name, Int(review.stars))) == books.stars
+}
+
+// The price on each row of a screen that has one, by the row's first word.
+fn prices_on(shown: Str) -> Map<Text, Int> {
+  var prices = Map<Text, Int>()
+  for row in shown.lines() {
+    (left, some(right)) = row.cut_text("£") else continue
+    label = left.words().first() else panic("a row has a label")
+    prices[label] = right.words().first()?.to_int() else panic("a price is a number")
+  }
+
+  prices
+}
+
+test "in any season, the prices in the tables and the bookings are the ones that get paid" (
+  seed: u32,
+) {
+  set_time_limit(120s)
+  var rng = random.new(seed), playing = Session.new(Game.new(seed)), books = Books {}
+  while not playing.game.is_over {
+    reply = playing.handle(parse(random_line(playing.game, edit rng)))
+    books.note(reply)
+    expect playing.game.takings == books.takings
+    expect prices_on(pages.bookings(playing.game))
+      == Map.of_pairs(books.guests.map((name, guest) => (name, guest.rate_on(guest.ground))))
+
+    if reply is :options(booking) {
+      guest = books.guests[booking.party.name]
+      nights = guest.last - max(guest.first, playing.game.today) + 1
+      for letters, shown in prices_on(show(reply, playing.game)) {
+        expect shown == guest.rate_on(letters) * nights
+      }
+    } else if reply is :page(:call) | :turned_away(_) and playing.game.caller() is some(party) {
+      for letters, shown in prices_on(show(reply, playing.game)) {
+        expect shown == price(letters, party.kind) * party.stay.nights()
+      }
+    }
+  }
 }
 
 // Tries the command on every site, with a `yes` after any caution, and compares the table with
