@@ -55,8 +55,7 @@ fn free_sites(season: Game, party: Party, held: Booking?) -> Text {
 
   var lines: List<Text> = ["{heading}  floods", "{levels}   above"]
   for site in sites {
-    price = party.kind.price_of(site)
-    rate = if held is some(booking) { min(price, booking.rate) } else { price }
+    rate = if held is some(booking) { booking.rate_on(site) } else { party.kind.price_of(site) }
     var row = "  {site.name().pad_end(3)}{site.first.area.title.pad_end(9)}"
     row.add(pounds(rate * stay.nights()).pad_start(5))
     for night in stay.first..=stay.last { row.add(night_mark(outlook, site, night).pad_start(6)) }

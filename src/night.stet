@@ -40,7 +40,7 @@ pub fn sleep(booking: Booking, book: Register, night: Night, high_water: HighWat
   if not kind.wish.is_met_by(booking.site.first.area) { visit.grievances.missed_wish = true }
 
   // A party that was moved to cheaper ground pays that ground's price.
-  visit.discount += max(booking.rate - kind.price_of(booking.site), 0)
+  visit.discount += booking.rate - booking.rate_on(booking.site)
   Sleep { booking: Booking { ..booking, visit }, impact, kept_awake_by }
 }
 

@@ -119,9 +119,10 @@ pub fn bookings(season: Game) -> Text {
 
   for booking in booked {
     party = booking.party
+    rate = booking.rate_on(booking.site)
     var row =
       "{party.name.pad_end(10)}{party.kind.title.pad_end(13)}{booking.site.name().pad_end(3)}"
-    row.add("{wording.nights(party.stay).pad_end(13)}{pounds(booking.rate).pad_start(4)} a night")
+    row.add("{wording.nights(party.stay).pad_end(13)}{pounds(rate).pad_start(4)} a night")
     warnings = season.caution(party, booking.site).warnings
     if warnings.any(warning => warning.impact is :flooded) {
       row.add("  FLOOD predicted")

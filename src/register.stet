@@ -13,6 +13,9 @@ pub fn Booking.is_in_the_way(self, site: Site, stay: Stay) -> Bool {
   @site.overlaps(site) and @party.stay.overlaps(stay)
 }
 
+// What a night on this site would cost the party. A move can lower its price, but never raise it.
+pub fn Booking.rate_on(self, site: Site) -> Int { min(Int(@rate), @party.kind.price_of(site)) }
+
 // What the party has run up by the morning of this day.
 pub spec fn Booking.owed_on(self, day: Int) -> Int {
   @rate * max(day - @party.stay.first, 0) - @visit.discount
