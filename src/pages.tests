@@ -66,3 +66,10 @@ test "the bookings give the price that a moved party now pays" {
   _ = season.move("Drake", site(to), none)
   expect bookings(season).ends_with("Drake     a family     {to} nights 1-4    {price} a night\n")
 }
+
+test "the chart tells Chan from Chandra" {
+  season = booked([], [(party("Chan", :couple, 1, 2), "A"), (party("Chandra", :couple, 3, 4), "A")])
+  lines = bookings(season).lines()
+  expect lines[1].starts_with("    A Chan  Chan  Chand Chand . ")
+  expect lines[0].starts_with("night 1     2     3     4     5 ")
+}
