@@ -1,5 +1,6 @@
 import ./fixtures { party, site }
 import ./game { booked }
+import ./parties { every_name }
 
 fn busy_season() -> Game {
   var season = booked(
@@ -72,4 +73,16 @@ test "the chart tells Chan from Chandra" {
   lines = bookings(season).lines()
   expect lines[1].starts_with("    A Chan  Chan  Chand Chand . ")
   expect lines[0].starts_with("night 1     2     3     4     5 ")
+}
+
+// If any two names start alike, then so do two that are next to each other in the alphabet.
+test "no two parties look the same in the chart, whatever their names" {
+  names = every_name().sorted()
+  at = each(1..names.size)
+  (one, other) = (names[at - 1], names[at])
+  season = booked([], [(party(one, :couple, 1, 1), "A"), (party(other, :couple, 2, 2), "A")])
+  chart = bookings(season)
+  [_, first, second, ..] = chart.lines()[1].words().list() else panic("a row has 13 nights")
+  expect one.starts_with(first) and other.starts_with(second)
+  expect first != second
 }

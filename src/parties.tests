@@ -21,3 +21,5 @@ test "one party can arrive on the day that another leaves" {
   expect not Stay { first: 1, last: 3 }.overlaps(Stay { first: 4, last: 5 })
   expect Stay { first: 1, last: 4 }.overlaps(Stay { first: 4, last: 5 })
 }
+
+pub fn every_name() -> List<Text> { surnames }
