@@ -101,17 +101,26 @@ pub fn duckboards(season: Game) -> Text {
 // No stay reaches further ahead than this: a week's notice, and then six nights.
 const chart_nights = 13
 
+// The chart gives four letters of each name, or as many more as it takes to tell them apart.
+fn cell_width(season: Game) -> Int {
+  names = season.register.bookings.keys()
+  var width = 4
+  while Set.of(names.map(name => "{name.first_bytes(width)}")).size < names.size { width += 1 }
+  width
+}
+
 pub fn bookings(season: Game) -> Text {
   booked = season.register.in_order()
   if booked.is_empty() { return "There are no bookings.\n" }
 
   last_night = min(season.today + chart_nights - 1, season_nights)
+  width = cell_width(season)
   var heading = "night"
-  for night in season.today..=last_night { heading.add(" {"{night}".pad_end(4)}") }
+  for night in season.today..=last_night { heading.add(" {"{night}".pad_end(width)}") }
   var lines = [heading] + Pitch.all.map(pitch => {
     var row = pitch.letter().pad_start(5)
     for night in season.today..=last_night {
-      row.add(" {(holder(season, pitch, night) else ".").first_bytes(4).pad_end(4)}")
+      row.add(" {(holder(season, pitch, night) else ".").first_bytes(width).pad_end(width)}")
     }
 
     row
