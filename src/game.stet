@@ -105,6 +105,8 @@ pub fn Game.rating(self) -> Rating { reviews.rating(@reviews) }
 // The party on the telephone. The player can't see who is behind it.
 pub fn Game.caller(self) -> Party? { @waiting.first() }
 
+pub spec fn Game.unanswered(self) -> [Party] { @waiting }
+
 pub fn Game.outlook(self) -> Outlook {
   // Predictions go by the survey, and by the duckboards as they lie.
   claim result.survey == @survey and result.duckboards == @duckboards

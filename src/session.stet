@@ -86,6 +86,23 @@ pub fn Session.handle(edit self, command: Command) -> Reply {
     result is :booked(_) | :moved(_) and @game.register.has_on(caution.party, caution.site)
   }
 
+  claim if command is :confirm and old @shown is none { result is :nothing_to_confirm }
+
+  // No call is lost. Booking or refusing answers the one on the line, and nothing else answers any.
+  claim match result {
+    :booked(booking) => (old @game).unanswered() == [booking.party] + @game.unanswered()
+    :turned_away(party) => (old @game).unanswered() == [party] + @game.unanswered()
+    :morning(_) => (old @game).unanswered().is_empty()
+    else => (old @game).unanswered() == @game.unanswered()
+  }
+
+  // Any caller can be refused, and nobody gets a booking unless the player gives it.
+  claim (result is :turned_away(_)) == (command is :refuse and (old @game).caller() is not none)
+  claim every name, after in @game.register.bookings {
+    (old @game).register.bookings.has(name)
+      or (command is :book(_) | :confirm and result == :booked(after))
+  }
+
   // The booking that the player is told of is the one in the register.
   claim if result is :booked(booking) | :moved(booking) {
     @game.register.bookings.get(booking.party.name) == booking

@@ -1,4 +1,6 @@
 import ./commands { parse }
+import ./fixtures
+import ./game { staged }
 
 // A season whose first caller is cautioned about the site that's returned with it.
 fn cautioned() -> (Session, Site) {
@@ -44,4 +46,16 @@ test "yes confirms a cautioned move, and leaves the caller waiting" {
   expect session.handle(:move(party.name, site)) is :caution(_)
   expect session.handle(:confirm) is :moved(booking) and booking.site == site
   expect session.game.caller() == next_caller
+}
+
+test "nothing that's done during a call loses that caller or the next" {
+  var session =
+    Session.new(staged([], ["Ito", "Kim", "Lund"].map(name => fixtures.party(name, :couple, 1, 2))))
+  for line in ["book I", "lay 3", "lift 3", "move Ito J", "cancel Ito", "night", "yes"] {
+    _ = session.handle(parse(line))
+  }
+
+  for name in ["Kim", "Lund"] {
+    expect session.handle(:refuse) is :turned_away(caller) and caller.name == name
+  }
 }
