@@ -418,6 +418,15 @@ pub fn Game.pass_night(edit self) -> Report {
     every slept in result.sleeps { slept.impact == high_water.impact(slept.booking.site) }
   }
 
+  // A correction gives the true height, and only of ground that this water reached.
+  claim if succeeds {
+    every fix in result.corrections {
+      fix.now == @fate.ground.heights[fix.square]
+        and fix.now == @survey.heights[fix.square]
+        and survey.came_to(result.water, fix.square)
+    }
+  }
+
   // The new day's calls go by the rating, with this morning's reviews counted.
   claim if succeeds and not @is_over {
     @today == old @today + 1

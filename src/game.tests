@@ -231,3 +231,11 @@ test "the morning's correction goes into the survey, and into the next caution" 
 }
 
 pub fn with_takings(takings: Int) -> Game { Game { ..staged([], []), takings } }
+
+test "the survey is corrected by the water that came, and not by the water that was predicted" {
+  (rise, corrections) = each((0, 0), (20, 1))
+  var game = staged([445], [])
+  game.fate.weather.nights[0].surge.rise = rise
+  game.survey.heights[site("A").first.square] = 470
+  expect game.pass_night().corrections.size == corrections
+}

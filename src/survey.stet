@@ -15,6 +15,10 @@ pub fn rough_survey(real: Ground, edit rng: random.Rng) -> Ground {
   real.roughen(most_error, edit rng)
 }
 
+pub spec fn came_to(water: grid.Trail, square: Square) -> Bool {
+  water[square] is not none or grid.is_beside(water, square)
+}
+
 // Measures again each square where the water contradicts the survey. Ground that the water never
 // came near says nothing about its height.
 pub fn read_tidemark(edit survey: Ground, real: Ground, level: Int) -> List<Correction> {
@@ -22,6 +26,20 @@ pub fn read_tidemark(edit survey: Ground, real: Ground, level: Int) -> List<Corr
   claim every square in 0..square_count {
     survey.heights[square] == (old survey).heights[square]
       or survey.heights[square] == real.heights[square]
+  }
+
+  // Each correction gives that height, and is for ground that the water reached.
+  claim every fix in result {
+    fix.now == real.heights[fix.square]
+      and fix.now == survey.heights[fix.square]
+      and came_to(real.flood(level), fix.square)
+  }
+
+  // Wherever the water reached, the survey no longer contradicts it.
+  claim every square in 0..square_count {
+    if came_to(real.flood(level), square) {
+      (survey.heights[square] < level) == (real.flood(level)[square] is not none)
+    }
   }
 
   water = real.flood(level)
