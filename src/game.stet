@@ -414,6 +414,10 @@ pub fn Game.pass_night(edit self) -> Report {
   }
 
   // Each party is cut off or flooded by that water, with the duckboards as they lie.
+  claim if succeeds {
+    night.lists_who_slept(result.sleeps, old @register, result.night)
+  }
+
   claim if succeeds and @fate.ground.high_water(result.level, @duckboards) returns high_water {
     every slept in result.sleeps { slept.impact == high_water.impact(slept.booking.site) }
   }

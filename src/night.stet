@@ -105,6 +105,17 @@ pub spec fn lists_who_left(departures: [Departure], before: Register, after: Reg
   }
 }
 
+// Each party that was in camp is listed, on its own site.
+pub spec fn lists_who_slept(sleeps: [Sleep], evening: Register, night: Night) -> Bool {
+  every _, booking in evening.bookings {
+    if booking.party.stay.includes(night) {
+      any slept in sleeps {
+        slept.booking.party == booking.party and slept.booking.site == booking.site
+      }
+    }
+  }
+}
+
 // Puts everyone who's in camp through the night, and checks out those who leave in the morning.
 pub fn pass(edit book: Register, night: Night, high_water: HighWater) -> Aftermath {
   // A party loses its booking only if its stay is over, or it was there when its site flooded.
@@ -130,6 +141,8 @@ pub fn pass(edit book: Register, night: Night, high_water: HighWater) -> Afterma
   claim lists_who_left(result.departures, old book, book)
 
   claim every slept in result.sleeps { slept.impact == high_water.impact(slept.booking.site) }
+
+  claim lists_who_slept(result.sleeps, old book, night)
 
   // Nobody whose site flooded is charged.
   claim every departure in result.departures {

@@ -171,7 +171,7 @@ pub fn Session.handle(edit self, command: Command) -> Reply {
       and if result is :morning(report) {
         left.settles_night(before, report.night, report.water)
       } else {
-        left.paid == before.owed_on(@game.today) and left.damages == 0
+        left.ending is :canceled and left.paid == before.owed_on(@game.today) and left.damages == 0
       }
   }
 
