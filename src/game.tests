@@ -239,3 +239,12 @@ test "the survey is corrected by the water that came, and not by the water that 
   game.survey.heights[site("A").first.square] = 470
   expect game.pass_night().corrections.size == corrections
 }
+
+// This season, with a gale forecast for one night, on which the sea really rises by `rise`.
+pub fn with_gale(season: Game, tonight: Night, rise: Int) -> Game {
+  var windy = season
+  windy.fate.weather.nights[tonight - 1].forecast = :gale
+  windy.fate.weather.nights[tonight - 1].surge = Surge { wind: :gale, rise }
+  windy.predictions = windy.fate.weather.predictions(windy.today)
+  windy
+}

@@ -1,5 +1,6 @@
 import ./fixtures { party, site }
-import ./game { booked, with_takings }
+import ./game { booked, with_gale, with_takings }
+import ./survey
 import ./wardens { Style, play }
 
 test "a report covers moves, cut paths, noise and wet sleeping bags" {
@@ -56,4 +57,21 @@ test "care usually pays the lease, and no simple habit does" {
   expect leases_paid_in_twenty_seasons(:cautious) <= 4
   expect leases_paid_in_twenty_seasons(:greedy) <= 4
   expect leases_paid_in_twenty_seasons(:timid) == 0
+}
+
+test "a report says how far the water was from its prediction, and which way" {
+  (rise, wanted) = each(
+    (50, "4.50 m (gale), 15 cm above the prediction."),
+    (25, "4.25 m (gale), 10 cm below the prediction."),
+  )
+
+  var season = with_gale(booked([400], []), 1, rise)
+  expect morning(season.pass_night()).lines()[1] == "High water was {wanted}"
+}
+
+test "a correction gives the true height first" {
+  var season = booked([], [])
+  corrections = [survey.Correction { square: site("A").first.square, was: 470, now: 460 }]
+  expect morning(Report { ..season.pass_night(), corrections })
+    .ends_with("The tidemark corrects your survey: pitch A is at 4.60 m, not 4.70.\n")
 }

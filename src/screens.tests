@@ -1,7 +1,8 @@
 // These tests play whole seasons at random, and keep their own books from what each reply says.
 import random
 import ./commands { parse }
-import ./game { with_later_secrets_of, with_secrets_of }
+import ./fixtures
+import ./game { with_gale, with_later_secrets_of, with_secrets_of }
 import ./parties { Kind }
 import ./session { Session }
 import ./pitches
@@ -259,4 +260,28 @@ test "in any season, a command gets the same answer whatever the secrets are" (s
 
     expect show(reply, with_secrets_of(playing.game, other_seed)) == show(reply, playing.game)
   }
+}
+
+test "on any day, every screen predicts that night's water, with the forecast wind" {
+  today = each(1, 5, 28)
+  var tides = List.filled(28, 400)
+  tides[today - 1] = 430
+  ito = fixtures.party("Ito", :couple, today, today)
+  var season = with_gale(game.booked(tides, [(ito, "A")]), today, 25)
+  while season.today < today or season.caller() is not none {
+    if season.caller() is none { _ = season.pass_night() } else { _ = season.turn_away() }
+  }
+
+  tonight = "Tonight: tide 4.30 m, gale, so about 4.65 m."
+  expect start_of_day(season).lines()[1..5] == [
+    tonight,
+    "",
+    "The telephone is quiet. {tonight}",
+    "  ! Ito, night {today}: A FLOODS, with the water at 4.65 m",
+  ]
+
+  expect pages.tides(season)
+    .contains(" {today}  4.30  gale          4.65 ############+++++++ floods A\n")
+  expect pages.map(season).contains("predicted water at 4.65:")
+  expect pages.map(season).contains("~~4.60~  4.70 ")
 }
