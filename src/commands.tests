@@ -21,3 +21,8 @@ test "a line that isn't quite a command is a mistake" {
   expect parse(each("book CD", "move Ito Z")) fails :no_such_site
   expect parse(each("n", "night 2", "map map", "é")) fails :unknown
 }
+
+test "the short commands mean the same as the long ones" {
+  expect parse(each("yes", "y")) == :confirm
+  expect parse(each("refuse", "r")) == :refuse
+}

@@ -124,3 +124,9 @@ test "a caution has a line for each night of trouble, however many there are" {
     expect lines[tonight] == "  night {tonight}: C FLOODS, with the water at 4.90 m"
   }
 }
+
+test "a loud caller's table says whom they would wake" {
+  season = booked([], [(party("Ito", :couple, 1, 2), "J")])
+  expect remarks(season, party("Kim", :surfers, 2, 3), site(each("I", "K"))) == "wakes Ito"
+  expect remarks(season, party("Kim", :surfers, 3, 4), site("K")) == ""
+}

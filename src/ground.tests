@@ -97,3 +97,11 @@ test "a pitch is cut off just when a dip on the way to it can't be crossed" (
     }
   }
 }
+
+// The claims on floods take `open_sea` on trust.
+test "the marsh is low, but the sea only gets to it and to dip 8 over dip 6" {
+  var ground = Ground.usual()
+  ground.heights[surfaces.find(:dip(6)) else panic("each dip is on the map")] = 480
+  square = surfaces.find(each(Surface.marsh, :dip(8))) else panic("both are on the map")
+  expect ground.flood(480)[square] is none and ground.flood(481)[square] is not none
+}

@@ -86,3 +86,10 @@ test "no two parties look the same in the chart, whatever their names" {
   expect one.starts_with(first) and other.starts_with(second)
   expect first != second
 }
+
+test "the reviews that are listed are the last ten" {
+  letters = "ABCDEFGHIJKL".char_list().map(letter => "{letter}")
+  var season = booked([], letters.map(letter => (party(letter, :couple, 1, 1), letter[..])))
+  for letter in letters { _ = season.cancel(letter) }
+  expect latest_reviews(season).lines()[1..].map(line => "{line[..1]}") == letters[2..]
+}
