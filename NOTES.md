@@ -7,6 +7,12 @@
   takings. A season isn't saved.
 - Should the next caller be hidden from a player who replays? Here it isn't: the opening screen
   names the season's seed, and the same seed brings the same weather and callers.
+- Should a mistyped line withdraw a caution? Here it doesn't, so `yse` can be retyped. But after
+  `book DE`, a refused `book CD` or `n` and then `yes` still books DE.
+- Should a move count if it's undone before the night? Here every move costs its stars and is in the
+  morning report, even if the party has since been moved back or canceled.
+- Should `lift` be cautioned if it cuts off a party that's booked? Here it isn't. `bookings` shows
+  the cut path at once, and the evening's warnings do from two nights before it.
 
 ## Rules that must always hold
 1. No two parties hold the same ground on the same night.
@@ -35,19 +41,20 @@
 - A cut path shows `cut` if three duckboards could reach every pitch of the site, and otherwise
   `deep`. All three count, wherever they lie, and what other parties need doesn't. Both marks get
   the same caution, and either can be booked.
-- The wind is forecast for three nights, and about one forecast in five is off by a step. Beyond
+- The wind is forecast for three nights, and about one forecast in six is off by a step. Beyond
   that, the prediction is the tide table alone.
 - A surveyed height is up to 12 cm out, and is corrected when a night's water contradicts it.
 - Every call has to be answered before the night. A party holds one site for its whole stay.
 - Each kind of party pays its own share of the list price, from 60% to 140%, as it leaves.
 - A move is cautioned like a booking, and lasts for the rest of the stay. A moved party pays the
-  lower of its quote and the new site's price for each night there.
+  lower of its quote and the new site's price for each night there, which is what `bookings` shows.
 - Another command withdraws a caution. A line that can't be read as a command doesn't.
 - A canceled party pays for the nights that it slept. A flooded party leaves in the morning, and the
   campground pays it £100 a pitch, so the takings can be negative.
 - Reviews start at five stars, and lose those that the game's `rules` page lists, down to one.
 - Noise carries only to the pitch next door in the same area.
+- The chart of bookings gives four letters of each name, or more if two would look the same.
 - The rating is the average of the last ten reviews, with three-star ones filling any gap. A day
   brings up to five calls, and on average half a call fewer than the rating has stars.
 - The game exits with 0 at the season's end, on `quit` or when its input ends, with 1 if it can't
-  read or write, and with 2 for a bad option.
+  read or write, and with 2 for a bad option. `--help` exits with 101 if it can't write.

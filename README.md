@@ -26,11 +26,12 @@ say. Before that you can `lay 3` a duckboard, `move Drake DE` or look at the `ma
 
 ## What's proved
 These hold for every season and every command. They start once a line has been read as a command,
-and they don't rule out a crash. `stet prove --list-claims` gives their exact words.
+so it's only tested that the game carries out just the commands that you typed. They don't rule out
+a crash. `stet prove --list-claims` gives their exact words.
 
 **The sea and the paths**
 - A flood covers only ground that's lower than the water and is joined to the sea by other flooded
-  ground, and it covers all such ground.
+  ground, and it covers all such ground. Which squares are the sea is only tested.
 - A site that isn't flooded is cut off just when one of its pitches has no path from the gate. A
   path crosses water only on a duckboard, where it's at most 40 cm deep. That goes for predictions
   and for the real night. That the map has its paths in the right places is only tested.
@@ -38,15 +39,19 @@ and they don't rule out a crash. `stet prove --list-claims` gives their exact wo
   and `deep` only if no way would. Putting the marks in the table is only tested.
 - There are never more than three duckboards down, and only `lay` and `lift` move them. Those two
   can reach any way of laying three, and the prediction is then the one that `cut` counted on.
-- The survey is never more than 12 cm out, and a correction always gives the true height.
+- The survey is never more than 12 cm out, and a correction always gives the true height, of ground
+  that the night's water reached.
+- A morning report is made from a list of everyone who was in camp. Printing it is only tested.
 
 **Bookings**
 - No two parties hold the same pitch on the same night, or have the same name.
 - A caller can be booked, and a party moved, just where the site is free and of the right width. It
   happens at once if no trouble is predicted, and otherwise on `yes`.
-- A party gets a site that's predicted to flood or be cut off only by a `yes`, straight after a
-  caution that has a line for every such night. The caution has been written out before the `yes`
-  is carried out. What a line says after its night is only tested.
+- A call ends only when you book or refuse it, any caller can be refused, and nobody gets a booking
+  except by `book` or `yes`.
+- A party gets a site that's predicted to flood or be cut off only by a `yes`, as the next command
+  after a caution that has a line for every such night. The caution has been written out before the
+  `yes` is carried out. What a line says after its night is only tested.
 - A party keeps its site, its nights and its rate, unless you move it or cancel it, its stay ends, or
   its site floods while it's there. In the last three cases it does leave, and nobody is left at
   the end of the season.
@@ -57,7 +62,8 @@ and they don't rule out a crash. `stet prove --list-claims` gives their exact wo
 - The takings change only by the bills and damages of those who leave, each counted once.
 - Each night adds the lower of the quoted rate and that night's site's price to a party's bill. So a
   bill is never negative, or more than the booked rate for the whole stay. A flooded party pays
-  nothing and gets £100 a pitch, and nobody else gets anything.
+  nothing and gets £100 a pitch, and nobody else gets anything. That the screens show these prices
+  is only tested.
 - A review goes by all the trouble that was counted, and more trouble never earns more stars. Better
   reviews never lower the rating, and a higher rating never brings fewer calls for the same luck.
   Counting the trouble is only tested.
@@ -72,9 +78,9 @@ and they don't rule out a crash. `stet prove --list-claims` gives their exact wo
 ## What's only tested
 The map and the price list, the tides and winds and the water level that's predicted from them, which
 heights get corrected, noise, reading commands, exit codes, and the wording and layout of what's
-printed. Random seasons are checked against a separate set of books, for money and for stars, and
-their tables against what `book` and `move` then do. Simulated wardens check that care usually pays
-the lease, while greed and timidity seldom do.
+printed. Random seasons are checked against a separate set of books, for money, stars and the prices
+that are shown, and their tables against what `book` and `move` then do. Simulated wardens check
+that care usually pays the lease, while greed and timidity seldom do.
 
 ## What's checked as the game runs
 Indexes, ranges and arithmetic that aren't proved safe. A failed check stops the game.

@@ -48,7 +48,7 @@ table next_winds(wind: Wind) -> [F64; 4] {
   :gale   => [10.0, 30.0, 40.0, 20.0]
 }
 
-// One forecast in five is off by a step.
+// About one forecast in six is off by a step, since a calm or a gale can only be missed one way.
 fn forecast_of(wind: Wind, edit rng: random.Rng) -> Wind {
   match rng.below(10) {
     0 if wind != :calm => Wind.all[Int(wind) - 1]

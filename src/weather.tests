@@ -34,7 +34,7 @@ test "the wind sometimes pushes the water well above its prediction, but not mos
   expect 100 <= surprises <= 400
 }
 
-test "about one forecast in five is off, and never by more than a step" {
+test "about one forecast in six is off, and never by more than a step" {
   var wrong = 0
   for seed in u32(0)..100 {
     for night in weather_for(seed).nights {
@@ -44,5 +44,5 @@ test "about one forecast in five is off, and never by more than a step" {
     }
   }
 
-  expect 15 <= wrong / season_nights <= 25
+  expect 15 <= wrong / season_nights <= 18
 }
