@@ -90,6 +90,8 @@ pub fn handle_in_both(edit one: Session, edit other: Session, command: Command) 
   prove if command is :cancel(_) { agree }
   prove if command is :book(_) { agree }
   prove if command is :move(_, _) { agree }
+  prove if command is :confirm and reply is :booked(_) { agree }
+  prove if command is :confirm and reply is :moved(_) { agree }
   prove if command is :confirm { agree }
   prove (reply is :morning(_)) == (other_reply is :morning(_))
   prove if command is :night and reply is not :morning(_) { agree }
