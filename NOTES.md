@@ -1,18 +1,7 @@
 # Notes
 
 ## Open questions
-- Does "predicted flooding" include the wind? Here it does: the prediction is the tide table, plus
-  what the forecast wind usually adds, laid over the survey. The real water can still come higher.
-- The spec gives the game no end. Here it's one season of 28 nights, with a lease to pay from the
-  takings. A season isn't saved.
-- Should the next caller be hidden from a player who replays? Here it isn't: the opening screen
-  names the season's seed, and the same seed brings the same weather and callers.
-- Should a mistyped line withdraw a caution? Here it doesn't, so `yse` can be retyped. But after
-  `book DE`, a refused `book CD` or `n` and then `yes` still books DE.
-- Should a move count if it's undone before the night? Here every move costs its stars and is in the
-  morning report, even if the party has since been moved back or canceled.
-- Should `lift` be cautioned if it cuts off a party that's booked? Here it isn't. `bookings` shows
-  the cut path at once, and the evening's warnings do from two nights before it.
+None.
 
 ## Rules that must always hold
 1. No two parties hold the same ground on the same night.
@@ -30,7 +19,12 @@
     by the bills and damages of those who leave.
 13. I can give a party any free site of the right width. If I'm cautioned, `yes` goes through.
 14. Nothing that I'm shown gives away the real ground, the real wind or the next caller before the
-    tide or the telephone does.
+    tide or the telephone does. A saved season holds the seed, and nothing else that I wasn't shown.
+15. Wherever I stop and resume, and however often, the season goes on exactly as if I had typed
+    `call` there instead.
+16. Once a season is saved, killing the game at any moment leaves a file that resumes, with every
+    change whose reply I saw, and never part of a command.
+17. The game never overwrites a file that isn't this season's save.
 
 ## Other rules
 - Water covers ground that's strictly below it, and doesn't cross corners. There's one high water a
@@ -41,14 +35,19 @@
 - A cut path shows `cut` if three duckboards could reach every pitch of the site, and otherwise
   `deep`. All three count, wherever they lie, and what other parties need doesn't. Both marks get
   the same caution, and either can be booked.
-- The wind is forecast for three nights, and about one forecast in six is off by a step. Beyond
-  that, the prediction is the tide table alone.
+- A prediction is the tide table plus what the forecast wind usually adds, laid over the survey. The
+  wind is forecast for three nights, and about one forecast in six is off by a step. Beyond that,
+  the prediction is the tide table alone.
+- The opening screen names the season's seed.
 - A surveyed height is up to 12 cm out, and is corrected when a night's water contradicts it.
 - Every call has to be answered before the night. A party holds one site for its whole stay.
 - Each kind of party pays its own share of the list price, from 60% to 140%, as it leaves.
 - A move is cautioned like a booking, and lasts for the rest of the stay. A moved party pays the
   lower of its quote and the new site's price for each night there, which is what `bookings` shows.
-- Another command withdraws a caution. A line that can't be read as a command doesn't.
+- Every move costs its stars and is in the morning report, even if it's undone before the night.
+- `lift` is never cautioned, even if it cuts off a party that's booked.
+- Another command withdraws a caution, even a `save` that fails. A line that can't be read as a
+  command doesn't, and that includes `save` with no name or several.
 - A canceled party pays for the nights that it slept. A flooded party leaves in the morning, and the
   campground pays it £100 a pitch, so the takings can be negative.
 - Reviews start at five stars, and lose those that the game's `rules` page lists, down to one.
@@ -56,5 +55,14 @@
 - The chart of bookings gives four letters of each name, or more if two would look the same.
 - The rating is the average of the last ten reviews, with three-star ones filling any gap. A day
   brings up to five calls, and on average half a call fewer than the rating has stars.
+- `save NAME` answers with the first that applies: the season is already saved, the name has a
+  slash, the name is taken (even by a folder or a broken link), the file can't be written, or saved.
+- Only a change to the season writes to its file. If the file has been removed, renamed, replaced or
+  edited since the game last wrote it, or is read-only, that change fails and the game exits.
+- Resuming shows the latest morning report, the day's heading and the call, or for a finished season
+  that report and the closing accounts. It never writes to the file.
+- A file that's empty, cut short, changed or added to isn't a saved season. The exception is what a
+  kill left of a change that had no reply yet, which is ignored.
 - The game exits with 0 at the season's end, on `quit` or when its input ends, with 1 if it can't
-  read or write, and with 2 for a bad option. `--help` exits with 101 if it can't write.
+  read, write, resume or keep a saved season up to date, and with 2 for a bad option, such as
+  `--resume` with `--seed`. `--help` exits with 101 if it can't write.
