@@ -8,7 +8,7 @@ import ./session { Session }
 import ./pitches
 
 // A line that has a fair chance of doing something.
-fn random_line(season: Game, edit rng: random.Rng) -> Text {
+pub fn random_line(season: Game, edit rng: random.Rng) -> Text {
   width = 1 + rng.below(2)
   site = rng.choice(pitches.sites_of_width(width))?.name() else panic("there are sites")
   name = rng.choice(season.register.bookings.keys()) else "Nobody"
