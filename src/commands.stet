@@ -16,6 +16,7 @@ pub type Command =
   | lay(Dip)
   | lift(Dip)
   | night
+  | save(name: Text)
   | quit
 
 pub type Mistake = unknown | usage(Text) | no_such_site | no_such_dip
@@ -36,11 +37,13 @@ pub fn parse(line: Str) -> Command {
     ["lay", dip] => :lay(parse_dip(dip))
     ["lift", dip] => :lift(parse_dip(dip))
     ["night"] => :night
+    ["save", _] => :save(line.words().list()[1])  // A file's name keeps its capitals.
     ["quit"] => :quit
     ["?"] => :look(:help)
     ["book" | "b", ..] => fail Mistake.usage("book SITE, as in `book C` or `book FG`")
     ["move", ..] => fail Mistake.usage("move NAME SITE, or just move NAME to see what's free")
     ["cancel", ..] => fail Mistake.usage("cancel NAME")
+    ["save", ..] => fail Mistake.usage("save NAME")
     ["lay" | "lift", ..] => fail Mistake.usage("{words[0]} DIP, as in `{words[0]} 3`")
     [word] => :look(Page.from_name(word) else fail Mistake.unknown)
     else => fail Mistake.unknown

@@ -26,3 +26,8 @@ test "the short commands mean the same as the long ones" {
   expect parse(each("yes", "y")) == :confirm
   expect parse(each("refuse", "r")) == :refuse
 }
+
+test "save takes one word, and keeps its capitals" {
+  expect parse(each("save Dunes", " SAVE\tDunes ")) == :save("Dunes")
+  expect parse(each("save", "save two words")) fails :usage("save NAME")
+}

@@ -30,7 +30,8 @@ pub fn change_in(reply: Reply) -> Change? {
     :laid(dip) => :laid(dip)
     :lifted(dip) => :lifted(dip)
     :morning(_) => :night_passed
-    :page(_) | :options(_) | :caution(_) | :refused(_) | :nothing_to_confirm | :goodbye => none
+    :page(_) | :options(_) | :caution(_) | :refused(_) | :nothing_to_confirm => none
+    :save(_) | :goodbye => none
   }
 }
 

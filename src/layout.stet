@@ -8,7 +8,7 @@ import ./journal { Change, Journal }
 // season, change this number, or old saves will resume as seasons that nobody played.
 pub const signature = "The Tidal Campground, save 1\n"
 
-const header_size = signature.size + 13
+pub const header_size = signature.size + 13
 
 // While a change is being added, the body may be followed by some or all of it, which isn't read.
 pub type Stage = settled | adding

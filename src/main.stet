@@ -3,6 +3,7 @@ import cli
 import io
 import ./commands
 import ./game { Game }
+import ./keeper { Keeper }
 import ./screens
 import ./session { Session }
 
@@ -18,14 +19,14 @@ fn play(seed: u32) {
   // Each reply's screen has been written in full before the next command is carried out.
   claim before Session.handle(_, _) {
     after Session.handle(_, _) returned reply {
-      any screens.show(shown, _) returned text {
+      any screens.show(shown, _, _) returned text {
         shown == reply
           and any io.write_stdout(written) returned _ { written == text.bytes + ['\n'] }
       }
     }
   }
 
-  var playing = Session.new(Game.new(seed)), input = io.stdin()
+  var playing = Session.new(Game.new(seed)), keeping = Keeper.new(seed), input = io.stdin()
   io.write_stdout(screens.opening(playing.game, seed))
   while not playing.game.is_over {
     line = input.read_line() else return
@@ -35,7 +36,8 @@ fn play(seed: u32) {
     }
 
     reply = playing.handle(command)
-    io.write_stdout("{screens.show(reply, playing.game)}\n")
+    notice = keeping.keep(reply)
+    io.write_stdout("{screens.show(reply, playing.game, notice)}\n")
     if reply is :goodbye { return }
   }
 }

@@ -1,5 +1,8 @@
 // These tests run the real main on a simulated machine.
-import server/scenarios { becomes_true, run_command, start_command }
+import server/scenarios {
+  CommandResult, HostProcess, becomes_true, main_host, read_file, read_file_bytes, remove_file,
+  run_command, set_disk_fault, start_command, write_file,
+}
 
 fn with_tool(scene: fn()) { scenarios.run(main, autostart: false, scene) }
 
@@ -137,5 +140,109 @@ test "a caution outlasts a line that isn't a command, but not one that is" with 
     expect last_reply(1676, "book DE\n", line).starts_with(answer)
     expect last_reply(1676, "book DE\n{line}\n", "yes").starts_with("Booked: Novak has DE")
     expect last_reply(1676, "book DE\n?\n", "yes") == "There's nothing to say yes to.\n\n"
+  })
+}
+
+fn files_on_disk() -> List<Text> { main_host().edit_disk(disk => disk.files.keys()) }
+
+test "save refuses a name that's taken or has a slash, and withdraws a caution" with scenarios {
+  with_tool(() => {
+    write_file("notes.txt", "Buy more pegs.\n")
+    output = transcript(
+      1,
+      "save notes.txt\nsave camp/one\nbook AB\nSAVE Fresh\nyes\n"
+        + "book AB\nsave\nsave two words\nyes\nquit\n",
+    )
+
+    caution = last_reply(1, "", "book AB")
+    expect output
+      == transcript(1, "")
+        + "notes.txt already exists. Choose another name.\n\n"
+        + "Couldn't save to camp/one.\n\n"
+        + caution
+        + "Saved in Fresh. Go on another day with `--resume Fresh`.\n\n"
+        + "There's nothing to say yes to.\n\n"
+        + caution
+        + "Type save NAME.\n\nType save NAME.\n\n"
+        + last_reply(1, "book AB\n", "yes")
+        + "You hang up your waders with £0 in the tin.\nYour season is saved in Fresh.\n\n"
+    expect read_file("notes.txt") == "Buy more pegs.\n"
+  })
+}
+
+test "a folder's name is taken, but a slash comes first" with scenarios {
+  with_tool(() => {
+    write_file("camp/one", "")
+    taken = each("camp", ".", "..")
+    expect last_reply(1, "", "save {taken}") == "{taken} already exists. Choose another name.\n\n"
+    expect last_reply(1, "", "save camp/one") == "Couldn't save to camp/one.\n\n"
+  })
+}
+
+test "a season is only saved once, whatever the second name" with scenarios {
+  with_tool(() => {
+    expect transcript(1, "save Dunes\nsave {each("Dunes", "Other", "a/b")}\n")
+      .ends_with("This season is already saved in Dunes.\n\n")
+    expect files_on_disk() == ["Dunes"]
+  })
+}
+
+test "a season that isn't saved writes nothing" with scenarios {
+  with_tool(() => {
+    _ = transcript(1, "book FG\nsave\nsave a/b\n{idle_day}quit\n")
+    expect files_on_disk().is_empty()
+  })
+}
+
+test "if the file can't be made, play goes on unsaved" with scenarios {
+  with_tool(() => {
+    set_disk_fault(:full)
+    expect transcript(1, "save Dunes\nbook FG\nquit\n")
+      == transcript(1, "")
+        + "Couldn't save to Dunes.\n\n"
+        + transcript(1, "book FG\nquit\n").trim_prefix(transcript(1, ""))
+    expect files_on_disk().is_empty()
+  })
+}
+
+// A game that has saved its season in Dunes, and is waiting for a command.
+fn saving_game() -> HostProcess {
+  process = start_command("--seed 1")
+  process.type_text("save Dunes\n")
+  expect becomes_true(1s, () => process.stdout().contains("Saved in Dunes."))
+  process
+}
+
+test "a change that can't be saved ends the game without its reply" with scenarios {
+  with_tool(() => {
+    process = saving_game()
+    set_disk_fault(each(:full, :error))
+    process.type_text("reviews\nbook FG\n")
+    expect process.wait_for_exit(1s) == 1
+    expect process.stdout().ends_with("the more people call.\n\n")
+    expect process.stderr().contains("Dunes")
+  })
+}
+
+test "a file that has taken the save's place is left alone" with scenarios {
+  with_tool(() => {
+    _ = transcript(2, "save Other\n")
+    process = saving_game()
+    if each(false, true) { remove_file("Dunes") }
+    stranger =
+      each(copy "Buy more pegs.\n".bytes, [], read_file_bytes("Other") else panic("it's saved"))
+    write_file("Dunes", stranger)
+    process.type_text("book FG\n")
+    expect process.wait_for_exit(1s) == 1 and not process.stdout().contains("Booked")
+    expect read_file_bytes("Dunes") == stranger
+  })
+}
+
+test "a save that has been removed isn't taken for saved" with scenarios {
+  with_tool(() => {
+    process = saving_game()
+    remove_file("Dunes")
+    process.type_text("book FG\n")
+    expect process.wait_for_exit(1s) == 1 and not process.stdout().contains("Booked")
   })
 }

@@ -2,6 +2,7 @@
 import ./commands { Mistake, Page }
 import ./desk
 import ./game { Game, Refusal }
+import ./keeper { Notice }
 import ./pages
 import ./register { Booking }
 import ./reports
@@ -19,6 +20,7 @@ const help = """
   cancel NAME     end a booking now
   lay DIP         put a duckboard on a numbered dip in the path
   lift DIP        pick it up again
+  save NAME       keep the season in a file, to go on with by --resume NAME
   map, tides, pitches, bookings, reviews, call    look something up
   rules, help, quit
 
@@ -66,7 +68,7 @@ fn start_of_day(season: Game) -> Text {
 }
 
 // `season` is as the command left it.
-pub fn show(reply: Reply, season: Game) -> Text {
+pub fn show(reply: Reply, season: Game, notice: Notice? = none) -> Text {
   claim if reply is :caution(caution) { result == desk.caution(caution) }
 
   match reply {
@@ -84,14 +86,33 @@ pub fn show(reply: Reply, season: Game) -> Text {
     }
     :refused(reason) => "{refusal(reason)}\n"
     :nothing_to_confirm => "There's nothing to say yes to.\n"
-    :goodbye => "You hang up your waders with {pounds(season.takings)} in the tin.\n"
+    :save(_) => about_file(notice)
+    :goodbye =>
+      "You hang up your waders with {pounds(season.takings)} in the tin.\n{about_file(notice)}"
   }
 }
 
-pub proof fn screens_give_nothing_away(season: Game, other: Game, reply: Reply, seed: u32) {
+fn about_file(notice: Notice?) -> Text {
+  match notice {
+    none => ""
+    some(:saved(name)) => "Saved in {name}. Go on another day with `--resume {name}`.\n"
+    some(:already_saved(name)) => "This season is already saved in {name}.\n"
+    some(:name_taken(name)) => "{name} already exists. Choose another name.\n"
+    some(:not_saved(name)) => "Couldn't save to {name}.\n"
+    some(:left_in(name)) => "Your season is saved in {name}.\n"
+  }
+}
+
+pub proof fn screens_give_nothing_away(
+  season: Game,
+  other: Game,
+  reply: Reply,
+  notice: Notice?,
+  seed: u32,
+) {
   require season.looks_like(other)
   claim opening(season, seed) == opening(other, seed)
-  claim show(reply, season) == show(reply, other)
+  claim show(reply, season, notice) == show(reply, other, notice)
 
   game.predictions_give_nothing_away(season, other)
 }

@@ -84,7 +84,7 @@ pub fn handle_in_both(edit one: Session, edit other: Session, command: Command) 
   spec has_new_caller =
     reply is :booked(_) | :turned_away(_) and one.game.caller() != other.game.caller()
   spec agree = reply == other_reply and (one.looks_like(other) or has_new_caller)
-  prove if command is :look(_) | :options(_) | :quit { agree }
+  prove if command is :look(_) | :options(_) | :save(_) | :quit { agree }
   prove if command is :lay(_) | :lift(_) { agree }
   prove if command is :refuse { agree }
   prove if command is :cancel(_) { agree }

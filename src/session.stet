@@ -25,6 +25,7 @@ pub type Reply =
   | morning(Report)
   | refused(Refusal)
   | nothing_to_confirm
+  | save(name: Text)  // How it went is for the keeper to say.
   | goodbye
 
 // `shown` is the caution in the latest reply, if it was one. Only that can be confirmed.
@@ -200,7 +201,7 @@ pub fn Session.handle(edit self, command: Command) -> Reply {
     identical(@game, old @game)
   }
 
-  claim if command is :look(_) | :options(_) { identical(@game, old @game) }
+  claim if command is :look(_) | :options(_) | :save(_) { identical(@game, old @game) }
 
   // Only `lay` and `lift` move a duckboard.
   claim command is :lay(_) | :lift(_) or @game.duckboards == old @game.duckboards
@@ -236,6 +237,7 @@ fn carry_out(edit season: Game, command: Command, seen: Caution?) -> Reply {
       :lifted(dip)
     }
     :night => :morning(season.pass_night())
+    :save(name) => :save(name)
     :quit => :goodbye
   }
 }

@@ -31,7 +31,7 @@ test "asking again only repeats the caution" {
 
 test "any other command in between withdraws the caution" {
   var session = cautioned().0
-  _ = session.handle(parse(each("map", "no", "lay 3", "refuse", "night")))
+  _ = session.handle(parse(each("map", "no", "lay 3", "refuse", "night", "save Dunes")))
   expect session.handle(:confirm) == :nothing_to_confirm
   expect session.game.register.bookings.is_empty()
 }

@@ -1,0 +1,42 @@
+// Keeps the journal of the season that's being played, in its file once it has one.
+import ./journal { Journal }
+import ./save_file { SaveFile }
+import ./session { Reply }
+
+// What the player is to be told about a file.
+pub type Notice =
+  | saved(name: Text)
+  | already_saved(name: Text)
+  | name_taken(name: Text)
+  | not_saved(name: Text)
+  | left_in(name: Text)
+
+pub type Keeper { written: Journal, file: SaveFile? = none }
+
+pub fn Keeper.new(seed: u32) -> Keeper { Keeper { written: Journal { seed } } }
+
+// Does what has to be done before this reply is shown. Fails if a saved season's change can't be
+// put in its file.
+pub fn Keeper.keep(edit self, reply: Reply) -> Notice? {
+  if journal.change_in(reply) is some(change) {
+    if edit @file is some(file) { file.add(change) }
+    @written.changes.push(change)
+  }
+
+  match reply {
+    :save(name) => @save(name)
+    :goodbye => @file.map(file => Notice.left_in(file.name))
+    else => none
+  }
+}
+
+fn Keeper.save(edit self, name: Str) -> Notice {
+  if @file is some(file) { return :already_saved(file.name) }
+  if name.has('/') { return :not_saved(name) }
+
+  @file = save_file.create(name, @written) catch e {
+    return if e.reason is :exists { :name_taken(name) } else { :not_saved(name) }
+  }
+
+  :saved(name)
+}

@@ -1,0 +1,50 @@
+// The file that a season is saved in. It's changed in place, and never replaced, so that its lock
+// keeps out other games by whatever name or link they come. The lock ends with the process.
+import bytes
+import io
+import ./journal { Change, Journal }
+import ./layout
+
+// `name` is as the player gave it, and `body` is what this game last left in the file.
+pub type SaveFile { pub readonly name: Text, path: Path, file: io.File, body: List<u8> }
+
+// Makes a new file in the current folder. Fails with `exists` if the name is taken.
+pub fn create(name: Str, written: Journal) -> SaveFile {
+  path: Path = "./{name}"
+
+  // A name that's taken is reported as that, even in a folder that can't be written.
+  if name is "." | ".." or io.exists(path) { fail io.error(path, :exists) }
+
+  body = layout.encode(written)
+  io.save_new(path, layout.contents(body))
+  file = io.open_to_write(path, create: false)
+  file.lock(0s)
+  SaveFile { name, path, file, body }
+}
+
+// The change is on the disk when this returns. If it's stopped or fails, the file still resumes,
+// with all of the change or none of it.
+pub fn SaveFile.add(edit self, change: Change) {
+  @check_unchanged()
+  added = bytes.encode(change)
+  end = layout.header_size + @body.size
+
+  // Each step is synced before the next. The header is in the file's first sector, so it's written
+  // whole or not at all.
+  @file.write_at(0, layout.header(@body, :adding))
+  @file.sync()
+  @file.write_at(end, added)
+  @file.resize(end + added.size)  // A killed game may have left part of a longer change.
+  @file.sync()
+  @file.write_at(0, layout.header(@body + added, :settled))
+  @file.sync()
+  @body.append(added)
+}
+
+// Only other games heed the lock, so anything may have happened to the file since the last change.
+fn SaveFile.check_unchanged(self) {
+  named = io.stat(@path) else fail @file.error(:missing)
+  if not named.is_same_file(@file.stat()) or layout.body_in(@file.read_all()) != @body {
+    fail @file.error(:changed)
+  }
+}
