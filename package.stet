@@ -2,5 +2,8 @@ stet 55 sha384:26ddffcae810c9e652173bd82c143449b901fbec22662ef3d37be99e9c436ea6b
 
 // All that this program may access. If its code needs more, stet check says what to add.
 limits src/main.stet
-  may edit .
+  // --resume takes any path. With `., $--resume`, one whose link leaves this folder would be denied.
+  may edit anything
   may run nothing
+  only src/save_file may use files except files.read
+  only src/save_file, src/main may use files.read

@@ -1,6 +1,6 @@
 // Keeps the journal of the season that's being played, in its file once it has one.
-import ./journal { Journal }
-import ./save_file { SaveFile }
+import ./journal { Journal, Progress }
+import ./save_file { SaveFile, Unusable }
 import ./session { Reply }
 
 // What the player is to be told about a file.
@@ -11,9 +11,16 @@ pub type Notice =
   | not_saved(name: Text)
   | left_in(name: Text)
 
-pub type Keeper { written: Journal, file: SaveFile? = none }
+pub type Keeper { pub readonly written: Journal, file: SaveFile? = none }
 
 pub fn Keeper.new(seed: u32) -> Keeper { Keeper { written: Journal { seed } } }
+
+pub fn resume(name: Str) -> (Keeper, Progress) {
+  file = save_file.open(name)
+  written = file.journal() else fail Unusable.not_a_season(name)
+  progress = written.replay() else fail Unusable.not_a_season(name)
+  (Keeper { written, file }, progress)
+}
 
 // Does what has to be done before this reply is shown. Fails if a saved season's change can't be
 // put in its file.

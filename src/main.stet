@@ -9,13 +9,15 @@ import ./session { Session }
 
 // Run a seaside campground whose best pitches disappear under the highest tides.
 data Options {
-  seed: u32?,  // play season N, which always has the same dunes, weather and callers
-}
+  seed: u32?,            // play season N, which always has the same dunes, weather and callers
+  resume: cli.AnyText?,  // go on with the season that's saved in FILE
+} where seed is none or resume is none, "--resume can't be used with --seed"
 
-Options is cli.Cli { seed as "--seed N" }
+// A cli.File would refuse `--resume -x`, which is what `save -x` says to type.
+Options is cli.Cli { seed as "--seed N", resume as "--resume FILE" }
 
 // A failure to print ends the game, so nobody can confirm a caution that was never written.
-fn play(seed: u32) {
+fn play(season: Game, take keeping: Keeper) {
   // Each reply's screen has been written in full before the next command is carried out.
   claim before Session.handle(_, _) {
     after Session.handle(_, _) returned reply {
@@ -26,8 +28,7 @@ fn play(seed: u32) {
     }
   }
 
-  var playing = Session.new(Game.new(seed)), keeping = Keeper.new(seed), input = io.stdin()
-  io.write_stdout(screens.opening(playing.game, seed))
+  var playing = Session.new(season), input = io.stdin()
   while not playing.game.is_over {
     line = input.read_line() else return
     command = commands.parse(line.utf8_lossy()) catch mistake {
@@ -42,9 +43,27 @@ fn play(seed: u32) {
   }
 }
 
+fn start(seed: u32) {
+  season = Game.new(seed)
+  io.write_stdout(screens.opening(season, seed))
+  play(season, Keeper.new(seed))
+}
+
+fn resume(name: Str) {
+  (keeping, progress) = keeper.resume(name)
+  io.write_stdout(screens.welcome_back(progress.season, keeping.written.seed, progress.report))
+  play(progress.season, keeping)
+}
+
 fn main() -> u8 {
   options = cli.read<Options>("campground") catch e { return cli.report(e) }
-  play(options.seed else u32(Random.below(100_000))) catch e {
+  {
+    if options.resume is some(file) {
+      resume(file.text())
+    } else {
+      start(options.seed else u32(Random.below(100_000)))
+    }
+  } catch e {
     return io.report(1, "campground: {e}")
   }
 

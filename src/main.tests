@@ -3,6 +3,8 @@ import server/scenarios {
   CommandResult, HostProcess, becomes_true, main_host, read_file, read_file_bytes, remove_file,
   run_command, set_disk_fault, start_command, write_file,
 }
+import ./journal { Journal }
+import ./layout
 
 fn with_tool(scene: fn()) { scenarios.run(main, autostart: false, scene) }
 
@@ -244,5 +246,168 @@ test "a save that has been removed isn't taken for saved" with scenarios {
     remove_file("Dunes")
     process.type_text("book FG\n")
     expect process.wait_for_exit(1s) == 1 and not process.stdout().contains("Booked")
+  })
+}
+
+fn resumed(file: Str, input: Str) -> Text {
+  result = run_command("--resume {file}", input: input)
+  expect result.exit_code == 0 and result.stderr == ""
+  result.stdout
+}
+
+// What a season that was never saved prints in reply to the later lines.
+fn replies(seed: Int, earlier: Str, later: Str) -> Text {
+  transcript(seed, "{earlier}{later}").trim_prefix(transcript(seed, earlier))
+}
+
+// `call`'s screen, without the empty line that follows a reply.
+fn call_after(earlier: Str) -> Text { last_reply(1, earlier, "call").trim_suffix("\n") }
+
+fn second_morning(standing: Str) -> Text {
+  """
+    THE TIDAL CAMPGROUND (season 1)
+    Welcome back.
+
+    --- Night 1 ---
+    High water was 3.97 m (calm), 4 cm above the prediction.
+      A peaceful night for 2 parties.
+
+    === Day 2 of 28 | {standing} ===
+    Tonight: tide 3.97 m, breeze, so about 4.02 m.
+
+
+    """
+}
+
+test "a season goes on over three sittings, with all but its caution" with scenarios {
+  with_tool(() => {
+    first = "book D\nlay 3\nnight\nbook A\n"
+    expect transcript(1, "book FG\nsave Dunes\n{first}")
+      == transcript(1, "book FG\n")
+        + "Saved in Dunes. Go on another day with `--resume Dunes`.\n\n"
+        + replies(1, "book FG\n", first)
+
+    second = "book C\nyes\nmove Drake DE\nmove Drake IJ\ncancel Birch\n"
+    expect resumed("Dunes", "yes\n{second}save Other\nquit\n")
+      == second_morning("£0 of £5,000 | 3.0 stars")
+        + call_after("book FG\n{first}")
+        + "There's nothing to say yes to.\n\n"
+        + replies(1, "book FG\n{first}call\n", second)
+        + "This season is already saved in Dunes.\n\n"
+        + "You hang up your waders with £56 in the tin.\nYour season is saved in Dunes.\n\n"
+
+    third = "refuse\nrefuse\nlay 3\nnight\nreviews\n"
+    expect resumed("./Dunes", "{third}quit\n")
+      == second_morning("£56 of £5,000 | 2.9 stars")
+        + call_after("book FG\n{first}{second}")
+        + replies(1, "book FG\n{first}{second}", "{third}quit\n").trim_suffix("\n")
+        + "Your season is saved in ./Dunes.\n\n"
+  })
+}
+
+test "on the first day there's no report to show again, and help lists save" with scenarios {
+  with_tool(() => {
+    _ = transcript(1, "save Fresh\nbook AB\nyes\nquit\n")
+    saved = read_file_bytes("Fresh")
+    expect resumed("Fresh", "help\n") == """
+      THE TIDAL CAMPGROUND (season 1)
+      Welcome back.
+
+      === Day 1 of 28 | £0 of £5,000 | 3.0 stars ===
+      Tonight: tide 3.93 m, calm, so about 3.93 m.
+
+      {call_after("book AB\nyes\n")}book SITE       give the caller a site, such as C, or FG for two pitches
+      refuse          turn the caller away
+      night           let the tide come in, once every call is answered
+      move NAME       see where a party could go
+      move NAME SITE  move a party for the rest of its stay
+      cancel NAME     end a booking now
+      lay DIP         put a duckboard on a numbered dip in the path
+      lift DIP        pick it up again
+      save NAME       keep the season in a file, to go on with by --resume NAME
+      map, tides, pitches, bookings, reviews, call    look something up
+      rules, help, quit
+
+
+      """
+
+    expect read_file_bytes("Fresh") == saved
+  })
+}
+
+test "a finished season shows its last report and its accounts, and ends" with scenarios {
+  with_tool(() => {
+    output = transcript(1, "save Dunes\n{idle_day.repeat(28)}")
+    ending = output.cut_text("--- Night 28 ---").1 else panic("the season ended")
+    expect resumed("Dunes", "map\n") + "\n"
+      == "THE TIDAL CAMPGROUND (season 1)\nWelcome back.\n\n--- Night 28 ---{ending}"
+  })
+}
+
+test "a name that looks like an option resumes as save says" with scenarios {
+  with_tool(() => {
+    name = each("-x", "-", "--seed")
+    expect last_reply(1, "", "save {name}").contains("`--resume {name}`")
+    expect resumed(name, "quit\n").ends_with("Your season is saved in {name}.\n\n")
+  })
+}
+
+fn expect_no_resume(file: Str, reason: Str) {
+  before = read_file_bytes(file)
+  result = run_command("--resume {file}", input: "refuse\n")
+  expect result.exit_code == 1 and result.stdout == "" and result.stderr.contains(reason)
+  expect read_file_bytes(file) == before
+}
+
+test "a file that's missing or unreadable is named" with scenarios {
+  with_tool(() => {
+    expect_no_resume("Nowhere", "Nowhere")
+    _ = transcript(1, "save Dunes\n")
+    main_host().edit_disk(disk => disk.denied.push("Dunes"))
+    expect_no_resume("Dunes", "Dunes")
+  })
+}
+
+test "a file that's empty, cut, changed or something else isn't resumed" with scenarios {
+  with_tool(() => {
+    _ = transcript(1, "save Dunes\nbook FG\nrefuse\n")
+    whole = read_file_bytes("Dunes") else panic("it's saved")
+    impossible = layout.contents(layout.encode(Journal { seed: 1, changes: [:lifted(3)] }))
+    var damaged: List<List<u8>> = ["Buy more pegs.\n", whole + [0], impossible]
+    for at in 0..whole.size {
+      damaged.push(whole[..at])
+      damaged.push(whole[..at] + [whole[at] ^ 1] + whole[at + 1..])
+    }
+
+    for contents in damaged {
+      write_file("Dunes", contents)
+      expect_no_resume("Dunes", "isn't a saved season")
+    }
+
+    expect_no_resume(".", "isn't a saved season")
+  })
+}
+
+test "a season is in use until its game ends, even by a kill" with scenarios {
+  with_tool(() => {
+    first = saving_game()
+    expect_no_resume("Dunes", "in use")
+    first.type_text("book FG\n")
+    expect becomes_true(1s, () => first.stdout().contains("Booked: Drake"))
+    expect_no_resume("./Dunes", "in use")
+    first.signal(:kill)
+    _ = first.wait_for_exit(1s)
+
+    second = start_command("--resume Dunes")
+    expect becomes_true(1s, () => second.stdout().contains("Ring ring! Birch"))
+    expect_no_resume("Dunes", "in use")
+  })
+}
+
+test "--resume can't be given with --seed" with scenarios {
+  with_tool(() => {
+    _ = transcript(1, "save Fresh\n")
+    result = run_command("--resume Fresh --seed 1")
+    expect result.exit_code == 2 and result.stdout == ""
   })
 }

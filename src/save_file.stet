@@ -2,11 +2,30 @@
 // keeps out other games by whatever name or link they come. The lock ends with the process.
 import bytes
 import io
+import system
 import ./journal { Change, Journal }
 import ./layout
 
 // `name` is as the player gave it, and `body` is what this game last left in the file.
-pub type SaveFile { pub readonly name: Text, path: Path, file: io.File, body: List<u8> }
+pub type SaveFile {
+  pub readonly name: Text,
+  path: Path,
+  file: io.File,
+  is_read_only: Bool = false,
+  body: List<u8>,
+}
+
+// Why a file that can be read can't be resumed.
+pub type Unusable = not_a_season(name: Text) | in_use(name: Text)
+
+pub Unusable is Shown {
+  fn text(self) -> LogLine {
+    match self {
+      :not_a_season(name) => "{name} isn't a saved season"
+      :in_use(name) => "{name} is in use by another game"
+    }
+  }
+}
 
 // Makes a new file in the current folder. Fails with `exists` if the name is taken.
 pub fn create(name: Str, written: Journal) -> SaveFile {
@@ -22,9 +41,39 @@ pub fn create(name: Str, written: Journal) -> SaveFile {
   SaveFile { name, path, file, body }
 }
 
+// Opens a season's file, to go on saving in it. This writes nothing.
+pub fn open(name: Str) -> SaveFile {
+  path = system.any_path(name)  // The player gave it on the command line.
+  found = io.stat(path) else fail io.error(path, :missing)
+  if found.kind is not :file { fail Unusable.not_a_season(name) }
+
+  // Some other file may be huge, so it's turned down by its first bytes.
+  var file = io.open(path), is_read_only = true
+  if file.read_exact(0, layout.signature.size) != layout.signature.bytes {
+    fail Unusable.not_a_season(name)
+  }
+
+  // A season in a read-only file can still be looked at, though only under a shared lock.
+  {
+    file = io.open_to_write(path, create: false)
+    is_read_only = false
+  } catch io.Error { reason: :denied | :read_only, .. } {}
+
+  file.lock(0s, shared: is_read_only) catch io.Error { reason: :busy, .. } {
+    fail Unusable.in_use(name)
+  }
+
+  contents = file.read_all()
+  body = layout.body_in(contents) else fail Unusable.not_a_season(name)
+  SaveFile { name, path, file, is_read_only, body }
+}
+
+pub fn SaveFile.journal(self) -> Journal? { layout.decode(@body) }
+
 // The change is on the disk when this returns. If it's stopped or fails, the file still resumes,
 // with all of the change or none of it.
 pub fn SaveFile.add(edit self, change: Change) {
+  if @is_read_only { fail @file.error(:denied) }
   @check_unchanged()
   added = bytes.encode(change)
   end = layout.header_size + @body.size

@@ -1,7 +1,7 @@
 // Turns each reply into the lines that the player reads.
 import ./commands { Mistake, Page }
 import ./desk
-import ./game { Game, Refusal }
+import ./game { Game, Refusal, Report }
 import ./keeper { Notice }
 import ./pages
 import ./register { Booking }
@@ -50,9 +50,11 @@ const rules = """
 
   """
 
+fn title(seed: u32) -> Text { "THE TIDAL CAMPGROUND (season {seed})" }
+
 pub fn opening(season: Game, seed: u32) -> Text {
   screen([
-    "THE TIDAL CAMPGROUND (season {seed})",
+    title(seed),
     "Twelve pitches on low dunes, {weather.season_nights} nights, and a lease of {pounds(reports.lease)} to pay.",
     "The best pitches go under on the highest tides, and guests hate to be moved.",
     "Type `rules` if you're new, and `help` for the commands.",
@@ -61,6 +63,17 @@ pub fn opening(season: Game, seed: u32) -> Text {
     + pages.map(season)
     + "\n"
     + start_of_day(season)
+}
+
+// `latest` is the last morning's report, if a night has passed.
+pub fn welcome_back(season: Game, seed: u32, latest: Report?) -> Text {
+  screen([title(seed), "Welcome back.", ""])
+    + if latest is some(report) { morning(report, season) } else { start_of_day(season) }
+}
+
+fn morning(report: Report, season: Game) -> Text {
+  next = if season.is_over { reports.closing(season) } else { start_of_day(season) }
+  "{reports.morning(report)}\n{next}"
 }
 
 fn start_of_day(season: Game) -> Text {
@@ -80,10 +93,7 @@ pub fn show(reply: Reply, season: Game, notice: Notice? = none) -> Text {
     :moved(booking) => "{booking.party.name} moves to {booking.site.name()}.\n{update(season)}"
     :canceled(departure) => screen(reports.departure(departure)) + update(season)
     :laid(_) | :lifted(_) => "{pages.duckboards(season)}\n{update(season)}"
-    :morning(report) => {
-      next = if season.is_over { reports.closing(season) } else { start_of_day(season) }
-      "{reports.morning(report)}\n{next}"
-    }
+    :morning(report) => morning(report, season)
     :refused(reason) => "{refusal(reason)}\n"
     :nothing_to_confirm => "There's nothing to say yes to.\n"
     :save(_) => about_file(notice)
@@ -108,10 +118,12 @@ pub proof fn screens_give_nothing_away(
   other: Game,
   reply: Reply,
   notice: Notice?,
+  latest: Report?,
   seed: u32,
 ) {
   require season.looks_like(other)
   claim opening(season, seed) == opening(other, seed)
+  claim welcome_back(season, seed, latest) == welcome_back(other, seed, latest)
   claim show(reply, season, notice) == show(reply, other, notice)
 
   game.predictions_give_nothing_away(season, other)
