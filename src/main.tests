@@ -1,10 +1,15 @@
 // These tests run the real main on a simulated machine.
+import file_details
+import random
+import tasks
 import server/scenarios {
   CommandResult, HostProcess, becomes_true, main_host, read_file, read_file_bytes, remove_file,
   run_command, set_disk_fault, start_command, write_file,
 }
-import ./journal { Journal }
+import ./fixtures { site }
+import ./journal { Change, Journal }
 import ./layout
+import ./screens { random_line }
 
 fn with_tool(scene: fn()) { scenarios.run(main, autostart: false, scene) }
 
@@ -409,5 +414,100 @@ test "--resume can't be given with --seed" with scenarios {
     _ = transcript(1, "save Fresh\n")
     result = run_command("--resume Fresh --seed 1")
     expect result.exit_code == 2 and result.stdout == ""
+  })
+}
+
+test "wherever a season stops and resumes, it goes on as if call was typed" (seed: u32)
+    with scenarios {
+  set_time_limit(120s)
+  with_tool(() => {
+    var rng = random.new(seed), unbroken = Session.new(Game.new(seed))
+    _ = transcript(seed, "save Dunes\n")
+    for _ in 0..8 {
+      _ = unbroken.handle(:look(:call))
+      var input = "", expected = resumed("Dunes", "")
+      expect expected.ends_with(screens.show(:page(:call), unbroken.game))
+      for _ in 0..rng.below(20) {
+        line = random_line(unbroken.game, edit rng)
+        reply = unbroken.handle(commands.parse(line))
+        input.add("{line}\n")
+        expected.add("{screens.show(reply, unbroken.game)}\n")
+      }
+
+      expect resumed("Dunes", input) == expected
+    }
+  })
+}
+
+fn saved_changes() -> List<Change> {
+  file = read_file_bytes("Dunes") else panic("it's saved")
+  body = layout.body_in(file) else panic("the file isn't whole")
+  layout.decode(body)?.changes else panic("the body isn't a journal")
+}
+
+test "whatever fails, the file resumes with every change whose reply was seen" with scenarios {
+  with_tool(() => {
+    _ = transcript(1, "book FG\nsave Dunes\n")
+    typed = ["move Drake AB\nyes\n", "lay 3\n"]
+    shown = simulate(() => run_command("--resume Dunes", input: typed.join(""))).stdout
+    seen = shown.count("Drake moves to AB") + shown.count("Duckboards: on 3")
+
+    // The next change is shorter than the move, part of which may be in the file.
+    output = resumed("Dunes", "refuse\n")
+    changes = saved_changes()
+    kept = changes.size - 2
+    all: List<Change> = [:booked(site("FG")), :moved("Drake", site("AB")), :laid(3)]
+    expect seen <= kept <= seen + 1 and changes == all[..1 + kept] + [:turned_away]
+    expect output.ends_with(replies(1, "book FG\n{typed[..kept].join("")}", "refuse\n"))
+  })
+}
+
+test "whatever fails, a save leaves a whole season or no file of that name" with scenarios {
+  with_tool(() => {
+    shown = simulate(() => run_command("--seed 1", input: "book FG\nsave Dunes\n")).stdout
+    if shown.contains("Saved in Dunes.") or read_file_bytes("Dunes") is not none {
+      expect resumed("Dunes", "").contains("Ring ring! Birch")
+    }
+  })
+}
+
+test "of two games that save to one name at once, just one does" with scenarios {
+  with_tool(() => {
+    outputs =
+      simulate(only: [], () => tasks.map_index(2, i => transcript(i, "save Dunes\nlay 3\n")))
+    expect outputs.count(output => output.contains("Dunes already exists.")) == 1
+    winner =
+      outputs.find_where(output => output.contains("Saved in Dunes.")) else panic("one saved")
+    expect resumed("Dunes", "").contains("(season {winner})") and saved_changes() == [:laid(3)]
+  })
+}
+
+test "games that resume at once take turns or are turned away, and lose nothing" with scenarios {
+  with_tool(() => {
+    _ = transcript(1, "save Dunes\n")
+    results = simulate(
+      only: [],
+      () => tasks.map_index(3, i => run_command("--resume Dunes", input: "lay {i + 1}\n")),
+    )
+    changes = saved_changes()
+    expect not changes.is_empty()
+    for i, result in results {
+      if changes.has(:laid(i + 1)) {
+        expect result.exit_code == 0
+      } else {
+        expect result.exit_code == 1 and result.stdout == "" and result.stderr.contains("in use")
+      }
+    }
+  })
+}
+
+test "a read-only season can be looked at, but not changed" with scenarios {
+  with_tool(() => {
+    _ = transcript(1, "save Dunes\n")
+    looked_at = resumed("Dunes", "map\n")
+    main_host().run_function(() => file_details.chmod("Dunes", 0o444))
+    result = run_command("--resume Dunes", input: "map\nrefuse\n")
+    expect result.exit_code == 1 and result.stdout == looked_at and result.stderr.contains("denied")
+    expect saved_changes().is_empty()
   })
 }

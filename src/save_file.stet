@@ -82,8 +82,8 @@ pub fn SaveFile.add(edit self, change: Change) {
   // whole or not at all.
   @file.write_at(0, layout.header(@body, :adding))
   @file.sync()
+  @file.resize(end)  // A kill or a failed sync may have left some of an earlier change.
   @file.write_at(end, added)
-  @file.resize(end + added.size)  // A killed game may have left part of a longer change.
   @file.sync()
   @file.write_at(0, layout.header(@body + added, :settled))
   @file.sync()
