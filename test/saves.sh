@@ -1,0 +1,74 @@
+#!/bin/sh
+# Saves and resumes with the built program, $PROGRAM, for what takes a real disk and real signals.
+set -eu
+
+# Resuming this file fails with this reason, and prints nothing.
+refuses() {
+  code=0
+  "$PROGRAM" --resume "$1" < /dev/null > out 2> errors || code=$?
+  [ "$code" = 1 ]
+  [ ! -s out ]
+  grep -q "$2" errors
+}
+
+# Waits for a game in the background to print this to the file `live`.
+await() {
+  for _ in $(seq 3000); do
+    if grep -q "$1" live; then return; fi
+    sleep 0.01
+  done
+  return 1
+}
+
+mkdir elsewhere here
+(cd elsewhere; echo 'save Dunes' | "$PROGRAM" --seed 1 > /dev/null)
+cd here
+ln -s ../elsewhere/Dunes soft
+ln ../elsewhere/Dunes hard
+ln -s nowhere broken
+mkfifo keys
+
+# A link's name is taken, and a pipe or a device isn't waited for.
+echo 'save broken' | "$PROGRAM" | grep -q 'broken already exists'
+[ ! -e nowhere ]
+for other in keys /dev/zero; do refuses "$other" "isn't a saved season"; done
+
+# A season is in use by any of its names, until its game is killed.
+: > live
+"$PROGRAM" --resume soft < keys > live &
+game=$!
+exec 3> keys
+echo 'book FG' >&3
+await 'Booked: Drake'
+for name in soft hard ../elsewhere/Dunes; do refuses "$name" 'in use'; done
+kill -9 "$game"
+wait "$game" || true
+exec 3>&-
+"$PROGRAM" --resume hard < /dev/null | grep -q 'Ring ring! Birch'
+[ -L soft ]
+
+# A busy game is killed again and again. Each move that was shown is in the morning report.
+shown=0
+for _ in $(seq 10); do
+  : > live
+  yes "$(printf 'move Drake IJ\nmove Drake KL')" | head -n 20000 | "$PROGRAM" --resume soft > live &
+  game=$!
+  await 'Drake moves'
+  kill -9 "$game" || true
+  wait
+  shown=$((shown + $(grep -c 'Drake moves' live)))
+done
+
+printf 'refuse\nnight\n' | "$PROGRAM" --resume soft > out
+kept=$(grep -c 'Moved: Drake' out)
+[ "$kept" -ge "$shown" ]
+[ "$kept" -le $((shown + 10)) ]
+
+# A season of 200,000 changes is saved, resumed and added to, and a huge name is only refused.
+{
+  yes "$(printf 'lay 3\nlift 3')" | head -n 200000
+  printf 'save '; head -c 10000000 /dev/zero | tr '\0' x
+  printf '\nsave Long\nlay 4\n'
+} | "$PROGRAM" --seed 1 > out
+grep -q "^Couldn't save to xxx" out
+echo 'lay 5' | "$PROGRAM" --resume Long | grep -q 'Duckboards: on 4 5, and 1 spare'
