@@ -25,6 +25,20 @@ pub fn resume(name: Str) -> (Keeper, Progress) {
 // Does what has to be done before this reply is shown. Fails if a saved season's change can't be
 // put in its file.
 pub fn Keeper.keep(edit self, reply: Reply) -> Notice? {
+  // A saved season stays saved, and each of its changes is added to its file, once.
+  claim if old @file is not none { @file is not none and save_file.create never called }
+  claim if succeeds and old @file is not none and journal.change_in(reply) is some(change) {
+    any SaveFile.add(_, added) returned _ { added == change }
+  }
+
+  claim SaveFile.add.calls.size <= 1
+  claim if journal.change_in(reply) is none { SaveFile.add never called }
+
+  // Only `save` makes a file for one that isn't.
+  claim if old @file is none and reply is not :save(_) {
+    @file is none and save_file.create never called and SaveFile.add never called
+  }
+
   if journal.change_in(reply) is some(change) {
     if edit @file is some(file) { file.add(change) }
     @written.changes.push(change)

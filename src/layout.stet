@@ -42,3 +42,13 @@ pub fn decode(body: [u8]) -> Journal? {
 
   written
 }
+
+// A file reads back when it's settled, and with any part of a new change after it.
+pub proof fn every_stage_reads_back(body: [u8], unfinished: [u8], file: [u8]) {
+  claim if file == contents(body) { body_in(file) == body }
+  claim if file == header(body, :adding) + body + unfinished { body_in(file) == body }
+}
+
+pub proof fn no_cut_goes_unnoticed(body: [u8], size: Size) {
+  claim if size < contents(body).size { body_in(contents(body)[..size]) is none }
+}

@@ -28,6 +28,13 @@ fn play(season: Game, take keeping: Keeper) {
     }
   }
 
+  // Nothing is printed after a command until the keeper has done with its reply.
+  claim before io.write_stdout(_) {
+    after Session.handle(_, _) returned reply {
+      any Keeper.keep(_, kept) returned _ { identical(kept, reply) }
+    }
+  }
+
   var playing = Session.new(season), input = io.stdin()
   while not playing.game.is_over {
     line = input.read_line() else return

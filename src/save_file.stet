@@ -29,6 +29,9 @@ pub Unusable is Shown {
 
 // Makes a new file in the current folder. Fails with `exists` if the name is taken.
 pub fn create(name: Str, written: Journal) -> SaveFile {
+  // Nothing that's there is replaced or written to.
+  claim never uses files except [files.read, io.save_new, io.open_to_write, io.File.lock]
+
   path: Path = "./{name}"
 
   // A name that's taken is reported as that, even in a folder that can't be written.
@@ -43,6 +46,9 @@ pub fn create(name: Str, written: Journal) -> SaveFile {
 
 // Opens a season's file, to go on saving in it. This writes nothing.
 pub fn open(name: Str) -> SaveFile {
+  claim never uses files except [files.read, io.open_to_write, io.File.lock]
+  claim before io.open_to_write(_, creates, _) { not creates }
+
   path = system.any_path(name)  // The player gave it on the command line.
   found = io.stat(path) else fail io.error(path, :missing)
   if found.kind is not :file { fail Unusable.not_a_season(name) }
@@ -73,6 +79,23 @@ pub fn SaveFile.journal(self) -> Journal? { layout.decode(@body) }
 // The change is on the disk when this returns. If it's stopped or fails, the file still resumes,
 // with all of the change or none of it.
 pub fn SaveFile.add(edit self, change: Change) {
+  // Nothing is written unless the file has just been read, and held this season.
+  claim before io.File.write_at(_, _, _) { SaveFile.check_unchanged returned _ }
+  claim before io.File.resize(_, _) { SaveFile.check_unchanged returned _ }
+
+  // The changes that are there already are never written over or cut off.
+  claim before io.File.write_at(_, at, data) {
+    at + data.size <= layout.header_size or at >= layout.header_size + old @body.size
+  }
+
+  claim before io.File.resize(_, size) { size >= layout.header_size + old @body.size }
+  claim never uses files except [files.read, io.File.write_at, io.File.resize, io.File.sync]
+
+  // All that's written has been synced.
+  claim if succeeds {
+    after io.File.write_at(_, _, _) returned _ { io.File.sync returned _ }
+  }
+
   if @is_read_only { fail @file.error(:denied) }
   @check_unchanged()
   added = bytes.encode(change)
@@ -92,6 +115,10 @@ pub fn SaveFile.add(edit self, change: Change) {
 
 // Only other games heed the lock, so anything may have happened to the file since the last change.
 fn SaveFile.check_unchanged(self) {
+  claim if succeeds {
+    any io.File.read_all(_, _) returned contents { layout.body_in(contents) == @body }
+  }
+
   named = io.stat(@path) else fail @file.error(:missing)
   if not named.is_same_file(@file.stat()) or layout.body_in(@file.read_all()) != @body {
     fail @file.error(:changed)
