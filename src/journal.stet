@@ -1,10 +1,11 @@
 // A season as its seed and the changes that the player has made. That's enough to play it again,
 // and gives away nothing that the screens haven't shown.
 import bytes { Bytes }
+import ./commands { Command }
 import ./game { Game, Report }
 import ./ground { Dip }
 import ./pitches { Site }
-import ./session { Reply }
+import ./session { Reply, Session }
 
 // What one command did to the season. A booking or a move that needed a `yes` is one change.
 pub type Change =
@@ -65,4 +66,53 @@ pub fn Journal.replay(self) -> Progress? {
   }
 
   progress
+}
+
+// Gives a command in one season, and redoes what the journal would have of it in a copy. The game
+// never calls this, which is here for its claims.
+pub fn handle_and_redo(edit playing: Session, edit replayed: Progress, command: Command) -> Reply {
+  proved require identical(replayed.season, playing.game)
+
+  // Every change can be redone, and the journal misses nothing, not even a secret.
+  claim succeeds and identical(replayed.season, playing.game)
+  claim if succeeds {
+    replayed.report == if result is :morning(report) { report } else { old replayed.report }
+  }
+
+  // Typing `call` leaves just the session that resuming does.
+  claim if command is :look(:call) { identical(playing, Session.new(old replayed.season)) }
+
+  reply = playing.handle(command)
+  prove if reply is :moved(booking) {
+    replayed.season.booking_of(booking.party.name) returns found and found.party == booking.party
+  }
+
+  if change_in(reply) is some(change) {
+    replayed.redo(change) catch refusal {
+      prove reply is not :laid(_) | :lifted(_)
+      prove reply is not :turned_away(_)
+      prove reply is not :morning(_)
+      prove reply is not :canceled(_)
+      prove reply is not :booked(_)
+      prove reply is not :moved(_)
+      fail refusal
+    }
+  }
+
+  // The search is only short enough if it takes the replies one at a time.
+  spec agree = identical(replayed.season, playing.game)
+  prove if change_in(reply) is none { agree }
+  prove if reply is :laid(_) | :lifted(_) { agree }
+  prove if reply is :turned_away(_) { agree }
+  prove if reply is :morning(_) { agree }
+  prove if reply is :canceled(_) { agree }
+  prove if reply is :booked(_) { agree }
+  prove if reply is :moved(_) and command is :move(_, _) { agree }
+  prove if reply is :moved(_) and command is :confirm {
+    identical(replayed.season.register, playing.game.register)
+  }
+
+  prove if reply is :moved(_) and command is :confirm { agree }
+  prove if reply is :moved(_) { agree }
+  reply
 }
