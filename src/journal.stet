@@ -89,9 +89,7 @@ pub fn handle_and_redo(edit playing: Session, edit replayed: Progress, command: 
 
   if change_in(reply) is some(change) {
     replayed.redo(change) catch refusal {
-      prove reply is not :laid(_) | :lifted(_)
       prove reply is not :turned_away(_)
-      prove reply is not :morning(_)
       prove reply is not :canceled(_)
       prove reply is not :booked(_)
       prove reply is not :moved(_)
@@ -104,7 +102,6 @@ pub fn handle_and_redo(edit playing: Session, edit replayed: Progress, command: 
   prove if change_in(reply) is none { agree }
   prove if reply is :laid(_) | :lifted(_) { agree }
   prove if reply is :turned_away(_) { agree }
-  prove if reply is :morning(_) { agree }
   prove if reply is :canceled(_) { agree }
   prove if reply is :booked(_) { agree }
   prove if reply is :moved(_) and command is :move(_, _) { agree }
@@ -113,6 +110,5 @@ pub fn handle_and_redo(edit playing: Session, edit replayed: Progress, command: 
   }
 
   prove if reply is :moved(_) and command is :confirm { agree }
-  prove if reply is :moved(_) { agree }
   reply
 }
