@@ -57,8 +57,14 @@ None.
   brings up to five calls, and on average half a call fewer than the rating has stars.
 - `save NAME` answers with the first that applies: the season is already saved, the name has a
   slash, the name is taken (even by a folder or a broken link), the file can't be written, or saved.
+- If `save` makes its file but then can't sync or lock it, the reply is `Couldn't save`, and the
+  file may stay, holding the season as it was then.
 - Only a change to the season writes to its file. If the file has been removed, renamed, replaced or
-  edited since the game last wrote it, or is read-only, that change fails and the game exits.
+  edited since the game last wrote it, that change fails and the game exits.
+- A file that's read-only resumes, so that it can be looked at. The first change fails, and the game
+  exits.
+- A saved season is played again by today's rules. A version of the game in which a seed or a command
+  gives a different season has to refuse the older saves.
 - Resuming shows the latest morning report, the day's heading and the call, or for a finished season
   that report and the closing accounts. It never writes to the file.
 - A file that's empty, cut short, changed or added to isn't a saved season. The exception is what a

@@ -5,8 +5,9 @@ being asked to move. You have 28 nights, two spring tides, a rough survey and th
 you need £5,000 for the lease.
 
     stet build
-    tmp/main            # a new season
-    tmp/main --seed 1   # the same dunes, weather and callers every time
+    tmp/main                  # a new season
+    tmp/main --seed 1         # the same dunes, weather and callers every time
+    tmp/main --resume Dunes   # go on with the season that `save Dunes` kept
 
 Parties call one at a time. Each call shows the free sites, with a prediction for every night:
 
@@ -23,6 +24,19 @@ Answer with `book FG` or `refuse`. If flooding or a cut path is predicted, the g
 nights and waits for a `yes`. When the calls are done, `night` lets the tide in, and the wind has its
 say. Before that you can `lay 3` a duckboard, `move Drake DE` or look at the `map` and the `tides`.
 `help` lists the commands, and `rules` says what guests will and won't forgive.
+
+## Saving and resuming
+`save Dunes` keeps the season in a new file, Dunes, in the current folder. The name is one word with
+no slash, and a name that's taken is refused. From then on the season saves itself: each change is
+in the file before you see its reply, so you can `quit` or close the terminal at any time. If a
+change can't be saved, the game says why and exits with 1.
+
+`--resume FILE` takes any path, and goes on saving there. It shows the latest morning report, the
+day's heading and the call, or for a finished season the report and the closing accounts. Everything
+carries over but a caution that was waiting for `yes`. It exits with 1, and leaves the file alone, if
+the file is missing, unreadable, damaged or not a saved season, or if another game is using it.
+
+The file holds the seed and the changes that you made, and resuming plays them again.
 
 ## What's proved
 These hold for every season and every command. They start once a line has been read as a command,
@@ -71,9 +85,25 @@ a crash. `stet prove --list-claims` gives their exact words.
 **What you aren't told**
 - No prediction, page, caution or refusal depends on the real ground, the real wind, a forecast that
   isn't out yet, or who is still to call, except through what you already know, such as the survey.
-  Answering a call shows the next caller, and a morning report shows that night's water. That the
-  report gives away nothing of later nights, or of ground that the water didn't come near, is only
-  tested.
+  Nor does the screen that welcomes you back, beyond the report that it repeats. Answering a call
+  shows the next caller, and a morning report shows that night's water. That the report gives away
+  nothing of later nights, or of ground that the water didn't come near, is only tested.
+
+**Saving**
+- Redoing the change that's kept for a command gives the very season that the command did, secrets
+  and all, and the same morning report. A command with no change to keep leaves the season as it
+  was. Typing `call` leaves play just as starting afresh from that season would. This is proved for
+  one command at a time. Writing a whole season's changes as bytes, reading them back and redoing
+  them in order is only tested.
+- Once a season is saved, each change is passed to the code that adds it to the file, and nothing
+  more is printed until that has succeeded and synced what it wrote. That it writes the right bytes,
+  in an order that survives a kill, is only tested.
+- A change is written only after the file has been read and found to hold what this game left in it,
+  and never over the changes that are there already. Only the header is rewritten.
+- `save` writes only by the library's call for making a new file. Opening a file to resume it writes
+  nothing, and a season that isn't saved writes nothing until you type `save`.
+- The bytes of a season read back from a finished file, and from one that's marked as being added
+  to, whatever follows them. A finished file that's cut short anywhere is refused.
 
 ## What's only tested
 The map and the price list, the tides and winds and the water level that's predicted from them, which
@@ -81,6 +111,11 @@ heights get corrected, noise, reading commands, exit codes, and the wording and 
 printed. Random seasons are checked against a separate set of books, for money, stars and the prices
 that are shown, and their tables against what `book` and `move` then do. Simulated wardens check
 that care usually pays the lease, while greed and timidity seldom do.
+
+For saving: that a changed byte is noticed, that a season in use is refused, and the replies to
+`save`. Random seasons are stopped and resumed, and compared with ones where `call` was typed.
+Simulations kill the game, cut the power, fail the disk and run rival games, and test/saves.sh kills
+the built game as it saves.
 
 ## What's checked as the game runs
 Indexes, ranges and arithmetic that aren't proved safe. A failed check stops the game.
