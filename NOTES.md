@@ -25,6 +25,8 @@ None.
 16. Once a season is saved, killing the game at any moment leaves a file that resumes, with every
     change whose reply I saw, and never part of a command.
 17. The game never overwrites a file that isn't this season's save.
+18. A swap moves both parties or neither, and nobody else.
+19. A swap costs each party exactly what one move to that site would, in stars and in price.
 
 ## Other rules
 - Water covers ground that's strictly below it, and doesn't cross corners. There's one high water a
@@ -45,6 +47,12 @@ None.
 - A move is cautioned like a booking, and lasts for the rest of the stay. A moved party pays the
   lower of its quote and the new site's price for each night there, which is what `bookings` shows.
 - Every move costs its stars and is in the morning report, even if it's undone before the night.
+- A swap is one move for each party, and the one that's named first comes first in the caution, the
+  reply and the morning report. Its caution leaves out a party that has no trouble predicted.
+- `swap` is refused, in `move`'s words, for the first that applies: a name has no booking, both have
+  the same site (or are one party), they need different widths, a third party is in the way of the
+  first, or one is in the way of the second. A refusal comes before any caution.
+- The two parties in a swap are never in each other's way, and needn't share a night.
 - `lift` is never cautioned, even if it cuts off a party that's booked.
 - Another command withdraws a caution, even a `save` that fails. A line that can't be read as a
   command doesn't, and that includes `save` with no name or several.
