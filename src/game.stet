@@ -178,12 +178,37 @@ pub type Placing = placed(Booking) | held_back(Caution)
 
 // The site is the party's size, and no other party holds any of it on the nights that are left.
 pub spec fn Game.is_free_for(self, party: Party, site: Site) -> Bool {
+  @is_free_apart_from(none, party, site)
+}
+
+// The same, except that the party's `partner` in a swap may hold it.
+pub spec fn Game.is_free_apart_from(self, partner: Party?, party: Party, site: Site) -> Bool {
   site.width() == party.kind.width and every name, other in @register.bookings {
-    name == party.name or every tonight in max(party.stay.first, @today)..=party.stay.last {
-      not register.holds(other, site.first, tonight)
-        and not register.holds(other, site.last, tonight)
+    name == party.name
+      or other.party == partner
+      or every tonight in max(party.stay.first, @today)..=party.stay.last {
+        not register.holds(other, site.first, tonight)
+          and not register.holds(other, site.last, tonight)
+      }
+  }
+}
+
+// Fails if the site won't do for this party at all.
+fn Game.check_free(self, party: Party, site: Site, partner: Party? = none) {
+  proved require party.stay.last >= @today
+  claim succeeds == @is_free_apart_from(partner, party, site)
+
+  // Two stays that overlap share a night that's still to come, since neither has ended.
+  prove every _, other in @register.bookings {
+    shared = max(max(party.stay.first, other.party.stay.first), @today)
+    if other.is_in_the_way(site, party.stay) {
+      shared <= party.stay.last
+        and (register.holds(other, site.first, shared) or register.holds(other, site.last, shared))
     }
   }
+
+  if site.pitches().size != party.kind.width { fail Refusal.wrong_width(party) }
+  if @register.obstacle(party, site, partner) is some(other) { fail Refusal.taken(other) }
 }
 
 // Returns the caution that the player still has to see before this party takes this site. Fails if
@@ -196,17 +221,7 @@ fn Game.vet(self, party: Party, site: Site, seen: Caution?) -> Caution? {
     result == if due.warnings.is_empty() or seen == due { none } else { due }
   }
 
-  // Two stays that overlap share a night that's still to come, since neither has ended.
-  prove every _, other in @register.bookings {
-    shared = max(max(party.stay.first, other.party.stay.first), @today)
-    if other.is_in_the_way(site, party.stay) {
-      shared <= party.stay.last
-        and (register.holds(other, site.first, shared) or register.holds(other, site.last, shared))
-    }
-  }
-
-  if site.pitches().size != party.kind.width { fail Refusal.wrong_width(party) }
-  if @register.obstacle(party, site) is some(other) { fail Refusal.taken(other) }
+  @check_free(party, site)
   caution = @caution(party, site)
   if caution.warnings.is_empty() or seen == caution { none } else { caution }
 }
@@ -269,6 +284,19 @@ pub fn Game.booking_of(self, name: Str) -> Booking {
 // A party has pitched its tent once it has slept a night.
 pub fn Game.has_pitched(self, party: Party) -> Bool { party.stay.first < @today }
 
+// A party's booking once it has been moved to this site, and the move for the morning report.
+fn Game.plan_move(self, before: Booking, site: Site) -> (Booking, Move) {
+  var after = Booking { ..before, site }
+  had_pitched = @has_pitched(before.party)
+  if had_pitched {
+    after.visit.grievances.moves_after_pitching += 1
+  } else {
+    after.visit.grievances.moves_before_arrival += 1
+  }
+
+  (after, Move { name: before.party.name, from: before.site, to: site, had_pitched })
+}
+
 // Moves a party for the rest of its stay.
 pub fn Game.move(edit self, name: Str, site: Site, seen: Caution?) -> Placing {
   // It changes one party's site, and no other booking, or else changes nothing.
@@ -297,17 +325,43 @@ pub fn Game.move(edit self, name: Str, site: Site, seen: Caution?) -> Placing {
   if before.site == site { fail Refusal.already_there(before) }
   if @vet(before.party, site, seen) is some(caution) { return :held_back(caution) }
 
-  var after = Booking { ..before, site }
-  had_pitched = @has_pitched(before.party)
-  if had_pitched {
-    after.visit.grievances.moves_after_pitching += 1
-  } else {
-    after.visit.grievances.moves_before_arrival += 1
-  }
-
+  (after, move) = @plan_move(before, site)
   write_in(edit @register, after)
-  @moves_today.push(Move { name: before.party.name, from: before.site, to: site, had_pitched })
+  @moves_today.push(move)
   :placed(after)
+}
+
+// What's predicted for each party of a swap on the other's site. One of them may have no warnings.
+pub data SwapCaution { first: Caution, second: Caution }
+
+pub fn Game.swap_caution(self, first: Booking, second: Booking) -> SwapCaution {
+  SwapCaution {
+    first: @caution(first.party, second.site),
+    second: @caution(second.party, first.site),
+  }
+}
+
+pub fn SwapCaution.has_warnings(self) -> Bool {
+  not @first.warnings.is_empty() or not @second.warnings.is_empty()
+}
+
+pub type Swapping = swapped(first: Booking, second: Booking) | held_back(SwapCaution)
+
+// Gives each of two parties the other's site, for the rest of its own stay.
+pub fn Game.swap(edit self, first_name: Str, second_name: Str, seen: SwapCaution?) -> Swapping {
+  first = @booking_of(first_name)
+  second = @booking_of(second_name)
+  if first.site == second.site { fail Refusal.already_there(first) }
+  @check_free(first.party, second.site, partner: second.party)
+  @check_free(second.party, first.site, partner: first.party)
+  caution = @swap_caution(first, second)
+  if caution.has_warnings() and seen != caution { return :held_back(caution) }
+
+  (first_after, first_move) = @plan_move(first, second.site)
+  (second_after, second_move) = @plan_move(second, first.site)
+  @register.put_both(first_after, second_after)
+  @moves_today.append([first_move, second_move])
+  :swapped(first_after, second_after)
 }
 
 // Ends a booking now. The party pays for any nights that it has slept.

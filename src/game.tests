@@ -176,6 +176,89 @@ test "a move is vetted like a booking, for the nights that are left" {
   expect game.booking_of("Ito").site == site("I")
 }
 
+test "a swap is one move for each party, at its own cost, and the first named is reported first" {
+  var game = booked([], [(party("Ito", :couple, 1, 2), "A"), (party("Kim", :couple, 2, 2), "D")])
+  _ = game.skip_to_morning()
+  expect game.swap("KIM", "ito", none) is :swapped(_, _)
+  expect game.register.bookings.keys() == ["Ito", "Kim"]  // The rest of a report is in this order.
+  expect game.skip_to_morning().moves == [
+    Move { name: "Kim", from: site("D"), to: site("A"), had_pitched: false },
+    Move { name: "Ito", from: site("A"), to: site("D"), had_pitched: true },
+  ]
+
+  expect game.stars() == [3, 4]
+  expect game.takings == (70 + 56) + 56  // Ito's second night is cheaper, and Kim's is no dearer.
+}
+
+fn Game.swap_refusal(self, first: Str, second: Str) -> Refusal {
+  var trial = self
+  _ = trial.swap(first, second, none) catch refusal {
+    expect trial == self
+    return refusal
+  }
+
+  panic("the swap wasn't refused")
+}
+
+test "a swap's refusals come in order, before any caution, and change nothing" {
+  game = booked(
+    [400, 400, 400, 480],
+    [
+      (party("Ito", :couple, 1, 4), "I"),
+      (party("Kim", :couple, 2, 2), "A"),
+      (party("Lund", :couple, 4, 4), "A"),
+      (party("Moss", :family, 1, 4), "JK"),
+    ],
+  )
+
+  expect game.swap_refusal("Nash", each("Ito", "Nash")) == :no_booking("Nash")
+  expect game.swap_refusal("Ito", "Nash") == :no_booking("Nash")
+  expect game.swap_refusal("Kim", each("kim", "Lund")) == :already_there(game.booking_of("Kim"))
+  expect game.swap_refusal("Moss", "Kim") == :wrong_width(game.booking_of("Moss").party)
+  expect game.swap_refusal("Ito", "Moss") == :wrong_width(game.booking_of("Ito").party)
+  expect game.swap_refusal("Ito", "Kim") == :taken(game.booking_of("Lund"))
+  expect game.swap_refusal("Lund", "Ito") == :taken(game.booking_of("Kim"))
+}
+
+test "if both parties of a swap have someone in their way, the first's is named" {
+  game = booked(
+    [],
+    [
+      (party("Ito", :family, 1, 2), "IJ"),
+      (party("Kim", :family, 3, 4), "KL"),
+      (party("Lund", :couple, 2, 2), "L"),
+      (party("Moss", :couple, 3, 3), "I"),
+    ],
+  )
+
+  expect game.swap_refusal("Ito", "Kim") == :taken(game.booking_of("Lund"))
+  expect game.swap_refusal("Kim", "Ito") == :taken(game.booking_of("Moss"))
+}
+
+test "parties that never meet can swap sites that share a pitch" {
+  var game = booked([], [(party("Ito", :family, 1, 2), "IJ"), (party("Kim", :family, 3, 4), "JK")])
+  expect game.swap("Ito", "Kim", none) is :swapped(ito, kim)
+    and (ito.site, kim.site) == (site("JK"), site("IJ"))
+}
+
+test "a swap is held back until its own caution has been seen, for the nights that are left" {
+  var game = booked(
+    [480, 400, 465],
+    [(party("Ito", :cyclists, 1, 3), "I"), (party("Kim", :couple, 4, 5), "A")],
+  )
+
+  _ = game.skip_to_morning()
+  before = game
+  (ito, kim) = (game.booking_of("Ito"), game.booking_of("Kim"))
+  caution = game.swap_caution(kim, ito)
+  expect caution.first.warnings.is_empty()
+  expect caution.second.warnings == [Warning { night: 3, level: 465, impact: :flooded }]
+  expect game.swap("Kim", "Ito", none) == :held_back(caution)
+  expect game.swap("Ito", "Kim", caution) is :held_back(_)
+  expect game == before
+  expect game.swap("Kim", "Ito", caution) is :swapped(_, _)
+}
+
 test "a canceled party pays only for the nights that it slept" {
   var game = booked([], [(party("Ito", :couple, 1, 4), "A"), (party("Kim", :couple, 5, 6), "A")])
   _ = game.skip_to_morning()

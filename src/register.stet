@@ -68,14 +68,16 @@ pub spec fn Register.differs_only_in(self, name: Str, before: Register) -> Bool 
 
 pub fn Register.new() -> Register { Register {} }
 
-// Returns another party's booking that keeps this party off the site.
-pub fn Register.obstacle(self, party: Party, site: Site) -> Booking? {
+// Returns another party's booking that keeps this party off the site. A `partner` that's moving at
+// the same time doesn't count.
+pub fn Register.obstacle(self, party: Party, site: Site, partner: Party? = none) -> Booking? {
   claim (result is none) == every name, booking in @bookings {
-    name == party.name or not booking.is_in_the_way(site, party.stay)
+    name == party.name or booking.party == partner or not booking.is_in_the_way(site, party.stay)
   }
 
   for name, booking in @bookings {
-    if name != party.name and booking.is_in_the_way(site, party.stay) { return booking }
+    if name == party.name or booking.party == partner { continue }
+    if booking.is_in_the_way(site, party.stay) { return booking }
   }
 
   none
@@ -94,6 +96,16 @@ pub fn Register.put(edit self, booking: Booking) {
 
   if @obstacle(booking.party, booking.site) is some(other) { fail Taken { by: other } }
   @bookings[booking.party.name] = booking
+}
+
+// Writes two bookings in at once, so that each can take ground that the other is giving up.
+pub fn Register.put_both(edit self, first: Booking, second: Booking) {
+  proved require @obstacle(first.party, first.site, second.party) is none
+  proved require @obstacle(second.party, second.site, first.party) is none
+  proved require not first.is_in_the_way(second.site, second.party.stay)
+
+  @bookings[first.party.name] = first
+  @bookings[second.party.name] = second
 }
 
 pub fn Register.set_visit(edit self, name: Str, visit: Visit) {
