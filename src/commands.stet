@@ -11,6 +11,7 @@ pub type Command =
   | book(Site)
   | refuse
   | move(name: Text, Site)
+  | swap(first: Text, second: Text)
   | cancel(name: Text)
   | confirm
   | lay(Dip)
@@ -33,6 +34,7 @@ pub fn parse(line: Str) -> Command {
     ["no"] => :look(:call)
     ["move", name] => :options(name)
     ["move", name, to] => :move(name, parse_site(to))
+    ["swap", first, second] => :swap(first, second)
     ["cancel", name] => :cancel(name)
     ["lay", dip] => :lay(parse_dip(dip))
     ["lift", dip] => :lift(parse_dip(dip))
@@ -42,6 +44,7 @@ pub fn parse(line: Str) -> Command {
     ["?"] => :look(:help)
     ["book" | "b", ..] => fail Mistake.usage("book SITE, as in `book C` or `book FG`")
     ["move", ..] => fail Mistake.usage("move NAME SITE, or just move NAME to see what's free")
+    ["swap", ..] => fail Mistake.usage("swap NAME NAME")
     ["cancel", ..] => fail Mistake.usage("cancel NAME")
     ["save", ..] => fail Mistake.usage("save NAME")
     ["lay" | "lift", ..] => fail Mistake.usage("{words[0]} DIP, as in `{words[0]} 3`")

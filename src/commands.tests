@@ -27,6 +27,11 @@ test "the short commands mean the same as the long ones" {
   expect parse(each("refuse", "r")) == :refuse
 }
 
+test "swap takes just two names, which are read as move reads them" {
+  expect parse(" Swap Ito\tKIM") == :swap("ito", "kim")
+  expect parse(each("swap", "swap Ito", "swap Ito Kim C")) fails :usage("swap NAME NAME")
+}
+
 test "save takes one word, and keeps its capitals" {
   expect parse(each("save Dunes", " SAVE\tDunes ")) == :save("Dunes")
   expect parse(each("save", "save two words")) fails :usage("save NAME")

@@ -4,6 +4,7 @@ import ./ground { Dip, duckboard_count }
 import ./parties { Party }
 import ./pitches { Site }
 import ./register { Booking }
+import ./session { Question }
 import ./survey { Outlook, Warning }
 import ./weather { Night }
 import ./wording { meters, pounds, screen }
@@ -117,19 +118,26 @@ fn warning_line(site: Site, warning: Warning) -> Text {
   "night {warning.night}: {site.name()} {trouble}, with the water at {meters(warning.level)} m"
 }
 
-pub fn caution(given: Caution) -> Text {
+// One party's part of a caution, which is empty if no trouble is predicted for it.
+fn trouble_for(given: Caution) -> Text {
   // Every warning is printed.
   claim every warning in given.warnings { result.contains("  {warning_line(given.site, warning)}") }
 
+  if given.warnings.is_empty() { return "" }
   lines = given.warnings.map(warning => "  {warning_line(given.site, warning)}")
 
   // None of them has padding for `screen` to take off.
   prove every line in lines { line.trim_end() == line }
-  screen(
-    ["Wait! There's trouble predicted for {given.party.name}:"]
-      + lines
-      + ["Type `yes` to go ahead anyway, or `no` to think again."]
-  )
+  screen(["Wait! There's trouble predicted for {given.party.name}:"] + lines)
+}
+
+pub fn caution(question: Question) -> Text {
+  trouble = match question {
+    :place(given) => trouble_for(given)
+    :swap(both) => trouble_for(both.first) + trouble_for(both.second)
+  }
+
+  trouble + "Type `yes` to go ahead anyway, or `no` to think again.\n"
 }
 
 // Warns of trouble for those who are booked, as far ahead as the wind is forecast.

@@ -30,7 +30,7 @@ test "a call shows each free site, night by night" {
 
 test "a caution prints every night of trouble" {
   ito = party("Ito", :couple, 1, 4)
-  expect caution(staged([490, 400, 450, 486], [ito]).caution(ito, site("C"))) == """
+  expect caution(:place(staged([490, 400, 450, 486], [ito]).caution(ito, site("C")))) == """
     Wait! There's trouble predicted for Ito:
       night 1: C FLOODS, with the water at 4.90 m
       night 3: C is cut off, with the water at 4.50 m
@@ -118,7 +118,7 @@ test "lift and lay turn a cut night dry, wherever the duckboards were" {
 test "a caution has a line for each night of trouble, however many there are" {
   nights = each(1..=weather.season_nights)
   ito = party("Ito", :couple, 1, nights)
-  lines = caution(staged(List.filled(nights, 490), [ito]).caution(ito, site("C"))).lines()
+  lines = caution(:place(staged(List.filled(nights, 490), [ito]).caution(ito, site("C")))).lines()
   expect lines.size == nights + 2
   for tonight in 1..=nights {
     expect lines[tonight] == "  night {tonight}: C FLOODS, with the water at 4.90 m"

@@ -7,7 +7,7 @@ import ./ground { Dip }
 import ./pitches { Site }
 import ./session { Reply, Session }
 
-// What one command did to the season. A booking or a move that needed a `yes` is one change.
+// What one command did to the season. One that needed a `yes` is one change, and so is a swap.
 pub type Change =
   | booked(Site)
   | turned_away
@@ -16,6 +16,7 @@ pub type Change =
   | laid(Dip)
   | lifted(Dip)
   | night_passed
+  | swapped(first: Text, second: Text)
 
 pub Change is Bytes { is_saved = true }
 
@@ -27,6 +28,7 @@ pub fn change_in(reply: Reply) -> Change? {
     :booked(booking) => :booked(booking.site)
     :turned_away(_) => :turned_away
     :moved(booking) => :moved(booking.party.name, booking.site)
+    :swapped(first, second) => :swapped(first.party.name, second.party.name)
     :canceled(departure) => :canceled(departure.booking.party.name)
     :laid(dip) => :laid(dip)
     :lifted(dip) => :lifted(dip)
@@ -50,6 +52,10 @@ fn Progress.redo(edit self, change: Change) {
     :moved(name, site) => {
       seen = @season.caution(@season.booking_of(name).party, site)
       _ = @season.move(name, site, seen)
+    }
+    :swapped(first, second) => {
+      seen = @season.swap_caution(@season.booking_of(first), @season.booking_of(second))
+      _ = @season.swap(first, second, seen)
     }
     :canceled(name) => _ = @season.cancel(name)
     :laid(dip) => @season.lay_duckboard(dip)

@@ -22,6 +22,7 @@ test "a journal with a change that couldn't have been made isn't replayed" {
   change = each(
     Change.booked(site("A")),  // Drake needs two pitches.
     Change.moved("Drake", site("AB")),
+    Change.swapped("Drake", "Birch"),
     Change.canceled("Drake"),
     Change.lifted(3),
     Change.night_passed,

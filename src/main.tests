@@ -151,6 +151,126 @@ test "a caution outlasts a line that isn't a command, but not one that is" with 
   })
 }
 
+test "a swap during a call moves both parties, and costs each a star" with scenarios {
+  with_tool(() => {
+    expect last_reply(14, "book C\nbook I\n", "swap rahman AINSLEY") == """
+      Rahman moves to C.
+      Ainsley moves to I.
+      Price is still on the line. Type `call` to see the sites again.
+
+
+      """
+
+    output = transcript(14, "book C\nbook I\nswap rahman AINSLEY\nbookings\n{idle_day.repeat(3)}")
+    expect output.contains("""
+      Rahman    a couple     C  nights 1-3    £21 a night
+      Ainsley   a couple     I  nights 2-3    £21 a night
+      """)
+
+    expect output.contains("""
+        Moved: Rahman was promised I, and has to make do with C.
+        Moved: Ainsley was promised C, and has to make do with I.
+      """)
+
+    expect output.contains("""
+      Ainsley leaves, and pays £42.
+        ***.. "Not the pitch we booked. We'd hoped for a different spot."
+      Rahman leaves, and pays £63.
+        ****. "Not the pitch we booked."
+      """)
+  })
+}
+
+test "a swap in the evening costs parties that have arrived two stars" with scenarios {
+  with_tool(() => {
+    earlier = "book G\nbook C\nnight\nrefuse\nrefuse\n"
+    output = replies(7, earlier, "swap Blythe Wade\nnight\n{idle_day}")
+    expect output.starts_with("""
+      Blythe moves to G.
+      Wade moves to C.
+      The telephone is quiet. Tonight: tide 3.92 m, calm, so about 3.92 m.
+      Type `night` when you're ready.
+
+      --- Night 2 ---
+      High water was 3.87 m (calm), 5 cm below the prediction.
+        Moved: Blythe dragged everything from C to G, muttering.
+        Moved: Wade dragged everything from G to C, muttering.
+      Blythe leaves, and pays £84.
+        **... "Forty pegs in, and they made us move. We'd hoped for a different spot."
+      """)
+
+    expect output.contains("""
+      Wade leaves, and pays £126.
+        **... "We spent our holiday carrying a tent. We'd hoped for a different spot."
+      """)
+  })
+}
+
+test "a swap has one caution for both parties, which is withdrawn like any other" with scenarios {
+  with_tool(() => {
+    earlier = "book FG\nbook AB\nyes\n"
+    caution = """
+      Wait! There's trouble predicted for Diallo:
+        night 6: FG is cut off, with the water at 4.70 m
+      Wait! There's trouble predicted for Irwin:
+        night 4: AB is cut off, with the water at 4.41 m
+        night 5: AB FLOODS, with the water at 4.58 m
+      Type `yes` to go ahead anyway, or `no` to think again.
+
+
+      """
+
+    expect replies(16, earlier, "swap Diallo Irwin\nno\nyes\nswap Diallo Irwin\nswap Diallo\nyes\n")
+      == caution
+        + last_reply(16, earlier, "call")
+        + "There's nothing to say yes to.\n\n"
+        + caution
+        + "Type swap NAME NAME.\n\n"
+        + "Diallo moves to FG.\nIrwin moves to AB.\n"
+        + "Quill is still on the line. Type `call` to see the sites again.\n\n"
+  })
+}
+
+test "a swap's caution leaves out a party with no trouble, but yes moves both" with scenarios {
+  with_tool(() => {
+    (names, moves) = each(
+      ("Diallo Irwin", "Diallo moves to IJ.\nIrwin moves to AB."),
+      ("Irwin Diallo", "Irwin moves to AB.\nDiallo moves to IJ."),
+    )
+
+    expect replies(16, "book IJ\nbook AB\nyes\n", "swap {names}\nyes\n") == """
+      Wait! There's trouble predicted for Irwin:
+        night 4: AB is cut off, with the water at 4.41 m
+        night 5: AB FLOODS, with the water at 4.58 m
+      Type `yes` to go ahead anyway, or `no` to think again.
+
+      {moves}
+      Quill is still on the line. Type `call` to see the sites again.
+
+
+      """
+  })
+}
+
+test "a swap is refused in the words that move would use" with scenarios {
+  with_tool(() => {
+    no_booking = "Nobody of that name has a booking. Type `bookings` to see who does."
+    (line, answer) = each(
+      ("swap Drake Nobody", no_booking),
+      ("swap Nobody Drake", no_booking),
+      ("swap Drake drake", "Drake already has FG."),
+      ("swap Drake Birch", "Drake needs two pitches side by side, such as FG."),
+      ("swap Birch Drake", "Birch needs one pitch, such as C."),
+      ("swap", "Type swap NAME NAME."),
+      ("swap Drake Birch C", "Type swap NAME NAME."),
+    )
+
+    earlier = "book FG\nbook C\n"
+    expect replies(1, earlier, "{line}\nnight\n") == "{answer}\n\n{last_reply(1, earlier, "night")}"
+    expect last_reply(9, "book C\nbook C\n", "swap Jones Mackay") == "Jones already has C.\n\n"
+  })
+}
+
 fn files_on_disk() -> List<Text> { main_host().edit_disk(disk => disk.files.keys()) }
 
 test "save refuses a name that's taken or has a slash, and withdraws a caution" with scenarios {
@@ -327,6 +447,7 @@ test "on the first day there's no report to show again, and help lists save" wit
       night           let the tide come in, once every call is answered
       move NAME       see where a party could go
       move NAME SITE  move a party for the rest of its stay
+      swap NAME NAME  give two parties each other's sites
       cancel NAME     end a booking now
       lay DIP         put a duckboard on a numbered dip in the path
       lift DIP        pick it up again
@@ -446,6 +567,15 @@ fn saved_changes() -> List<Change> {
   layout.decode(body)?.changes else panic("the body isn't a journal")
 }
 
+test "a swap is saved as one change, and resumes" with scenarios {
+  with_tool(() => {
+    _ = transcript(7, "book G\nbook C\nsave Dunes\nswap Blythe Wade\nquit\n")
+    expect saved_changes() == [:booked(site("G")), :booked(site("C")), :swapped("Blythe", "Wade")]
+    expect resumed("Dunes", "bookings\nnight\n")
+      .ends_with(replies(7, "book G\nbook C\nswap Blythe Wade\n", "bookings\nnight\n"))
+  })
+}
+
 test "whatever fails, the file resumes with every change whose reply was seen" with scenarios {
   with_tool(() => {
     _ = transcript(1, "book FG\nsave Dunes\n")
@@ -513,8 +643,8 @@ test "a read-only season can be looked at, but not changed" with scenarios {
   })
 }
 
-// This was saved by the first build that could, and has every kind of change. If a new rule makes
-// it resume differently, see `layout.signature`.
+// This was saved by the first build that could, and has every kind of change that it knew. If a new
+// rule makes it resume differently, see `layout.signature`.
 test "an earlier build's save resumes as the season that was played" with scenarios {
   with_tool(() => {
     digits = """

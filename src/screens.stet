@@ -17,6 +17,7 @@ const help = """
   night           let the tide come in, once every call is answered
   move NAME       see where a party could go
   move NAME SITE  move a party for the rest of its stay
+  swap NAME NAME  give two parties each other's sites
   cancel NAME     end a booking now
   lay DIP         put a duckboard on a numbered dip in the path
   lift DIP        pick it up again
@@ -90,7 +91,8 @@ pub fn show(reply: Reply, season: Game, notice: Notice? = none) -> Text {
     :caution(caution) => desk.caution(caution)
     :booked(booking) => "{booked(booking)}\n\n{desk.next_business(season)}"
     :turned_away(party) => "{party.name} will try elsewhere.\n\n{desk.next_business(season)}"
-    :moved(booking) => "{booking.party.name} moves to {booking.site.name()}.\n{update(season)}"
+    :moved(booking) => "{moved(booking)}\n{update(season)}"
+    :swapped(first, second) => "{moved(first)}\n{moved(second)}\n{update(season)}"
     :canceled(departure) => screen(reports.departure(departure)) + update(season)
     :laid(_) | :lifted(_) => "{pages.duckboards(season)}\n{update(season)}"
     :morning(report) => morning(report, season)
@@ -140,6 +142,8 @@ fn booked(booking: Booking) -> Text {
   price = pounds(booking.rate * party.stay.nights())
   "Booked: {party.name} has {booking.site.name()} for {wording.nights(party.stay)}, at {price}."
 }
+
+fn moved(booking: Booking) -> Text { "{booking.party.name} moves to {booking.site.name()}." }
 
 fn show_page(page: Page, season: Game) -> Text {
   match page {

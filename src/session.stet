@@ -2,7 +2,7 @@
 part sequences
 
 import ./commands { Command, Page }
-import ./game { Caution, Game, Placing, Refusal, Report, ends_the_stay }
+import ./game { Caution, Game, Placing, Refusal, Report, SwapCaution, ends_the_stay }
 import ./ground { Dip }
 import ./night { Departure }
 import ./parties { Party }
@@ -11,13 +11,24 @@ import ./register { Booking }
 import ./survey { Outlook }
 import ./weather { Night }
 
+// What a caution asks the player to confirm: one party's site, or a whole swap.
+pub type Question = place(Caution) | swap(SwapCaution)
+
+spec fn Question.includes(self, caution: Caution) -> Bool {
+  match self {
+    :place(only) => caution == only
+    :swap(both) => caution == both.first or caution == both.second
+  }
+}
+
 // What the player is to be told.
 pub type Reply =
   | page(Page)
   | options(Booking)
-  | caution(Caution)
+  | caution(Question)
   | booked(Booking)
   | moved(Booking)
+  | swapped(first: Booking, second: Booking)
   | turned_away(Party)
   | canceled(Departure)
   | laid(Dip)
@@ -29,9 +40,9 @@ pub type Reply =
   | goodbye
 
 // `shown` is the caution in the latest reply, if it was one. Only that can be confirmed.
-pub type Session { pub readonly game: Game, shown: Caution? = none }
+pub type Session { pub readonly game: Game, shown: Question? = none }
   // A caution that's waiting for a `yes` is up to date, and is about a site that can still be had.
-  claim if @shown is some(caution) {
+  claim if @shown is some(:place(caution)) {
     (@game.caller() == caution.party or @game.register.has_elsewhere(caution.party, caution.site))
       and @game.is_free_for(caution.party, caution.site)
       and caution == @game.caution(caution.party, caution.site)
@@ -55,7 +66,9 @@ pub fn Session.handle(edit self, command: Command) -> Reply {
   claim every name, after in @game.register.bookings {
     ((old @game).register.bookings.get(name) is some(before) and before.site == after.site)
       or (old @game).caution(after.party, after.site).warnings.is_empty()
-      or (command is :confirm and old @shown == (old @game).caution(after.party, after.site))
+      or (command is :confirm
+        and old @shown is some(question)
+        and question.includes((old @game).caution(after.party, after.site)))
   }
 
   // A caller can have any free site of the right width, at once unless there's a caution to give.
@@ -65,7 +78,7 @@ pub fn Session.handle(edit self, command: Command) -> Reply {
     } else if (old @game).caution(party, site).warnings.is_empty() {
       result is :booked(_) and @game.register.has_on(party, site)
     } else {
-      result == :caution((old @game).caution(party, site))
+      result == :caution(:place((old @game).caution(party, site)))
     }
   }
 
@@ -77,13 +90,13 @@ pub fn Session.handle(edit self, command: Command) -> Reply {
       } else if (old @game).caution(before.party, site).warnings.is_empty() {
         result is :moved(_) and @game.register.has_on(before.party, site)
       } else {
-        result == :caution((old @game).caution(before.party, site))
+        result == :caution(:place((old @game).caution(before.party, site)))
       }
     }
   }
 
   // A cautioned booking or move goes through on `yes`.
-  claim if command is :confirm and old @shown is some(caution) {
+  claim if command is :confirm and old @shown is some(:place(caution)) {
     result is :booked(_) | :moved(_) and @game.register.has_on(caution.party, caution.site)
   }
 
@@ -120,8 +133,8 @@ pub fn Session.handle(edit self, command: Command) -> Reply {
     }
   }
 
-  // A party keeps its site, its nights and its price, unless the player is told that it was moved
-  // or canceled, or the night ends its stay or floods it.
+  // A party keeps its site, its nights and its price, unless the player is told that it was moved,
+  // swapped or canceled, or the night ends its stay or floods it.
   claim every name, before in (old @game).register.bookings {
     (@game.register.bookings.get(name) is some(after)
         and after == Booking { ..before, visit: after.visit })
@@ -129,6 +142,11 @@ pub fn Session.handle(edit self, command: Command) -> Reply {
         and result is :moved(moved)
         and moved.party == before.party
         and moved.rate == before.rate)
+      or (command is :swap(_, _) | :confirm
+        and result is :swapped(first, second)
+        and any moved in [first, second] {
+          moved.party == before.party and moved.rate == before.rate
+        })
       or (command is :cancel(_) and result is :canceled(departure) and departure.booking == before)
       or (result is :morning(report) and ends_the_stay(report, before))
   }
@@ -212,20 +230,14 @@ pub fn Session.handle(edit self, command: Command) -> Reply {
   reply
 }
 
-fn carry_out(edit season: Game, command: Command, seen: Caution?) -> Reply {
+fn carry_out(edit season: Game, command: Command, seen: Question?) -> Reply {
   match command {
     :look(page) => :page(page)
     :options(name) => :options(season.booking_of(name))
     :book(site) => book(edit season, site, none)
     :move(name, site) => move(edit season, name, site, none)
-    :confirm => {
-      caution = seen else return :nothing_to_confirm
-      if season.caller() == caution.party {
-        book(edit season, caution.site, caution)
-      } else {
-        move(edit season, caution.party.name, caution.site, caution)
-      }
-    }
+    :swap(first, second) => swap_sites(edit season, first, second, none)
+    :confirm => confirm(edit season, seen else return :nothing_to_confirm)
     :refuse => :turned_away(season.turn_away())
     :cancel(name) => :canceled(season.cancel(name))
     :lay(dip) => {
@@ -242,16 +254,31 @@ fn carry_out(edit season: Game, command: Command, seen: Caution?) -> Reply {
   }
 }
 
+fn confirm(edit season: Game, question: Question) -> Reply {
+  match question {
+    :place(caution) if season.caller() == caution.party => book(edit season, caution.site, caution)
+    :place(caution) => move(edit season, caution.party.name, caution.site, caution)
+    :swap(both) => swap_sites(edit season, both.first.party.name, both.second.party.name, both)
+  }
+}
+
 fn book(edit season: Game, site: Site, seen: Caution?) -> Reply {
   match season.accept(site, seen) {
     :placed(booking) => :booked(booking)
-    :held_back(caution) => :caution(caution)
+    :held_back(caution) => :caution(:place(caution))
   }
 }
 
 fn move(edit season: Game, name: Str, site: Site, seen: Caution?) -> Reply {
   match season.move(name, site, seen) {
     :placed(booking) => :moved(booking)
-    :held_back(caution) => :caution(caution)
+    :held_back(caution) => :caution(:place(caution))
+  }
+}
+
+fn swap_sites(edit season: Game, name: Str, other_name: Str, seen: SwapCaution?) -> Reply {
+  match season.swap(name, other_name, seen) {
+    :swapped(first, second) => :swapped(first, second)
+    :held_back(caution) => :caution(:swap(caution))
   }
 }
