@@ -593,6 +593,17 @@ test "whatever fails, the file resumes with every change whose reply was seen" w
   })
 }
 
+test "whatever fails, the file has all of a swap or none of it" with scenarios {
+  with_tool(() => {
+    earlier = "book G\nbook C\n"
+    _ = transcript(7, "{earlier}save Dunes\n")
+    shown = simulate(() => run_command("--resume Dunes", input: "swap Blythe Wade\n")).stdout
+    output = resumed("Dunes", "night\n")
+    expect output.ends_with(last_reply(7, "{earlier}swap Blythe Wade\n", "night"))
+      or (not shown.contains("moves to") and output.ends_with(last_reply(7, earlier, "night")))
+  })
+}
+
 test "whatever fails, a save leaves a whole season or no file of that name" with scenarios {
   with_tool(() => {
     shown = simulate(() => run_command("--seed 1", input: "book FG\nsave Dunes\n")).stdout

@@ -12,7 +12,7 @@ pub fn random_line(season: Game, edit rng: random.Rng) -> Text {
   width = 1 + rng.below(2)
   site = rng.choice(pitches.sites_of_width(width))?.name() else panic("there are sites")
   name = rng.choice(season.register.bookings.keys()) else "Nobody"
-  match rng.below(24) {
+  match rng.below(26) {
     0..=6 => "book {site}"
     7..=11 => "yes"
     12 => "refuse"
@@ -21,6 +21,7 @@ pub fn random_line(season: Game, edit rng: random.Rng) -> Text {
     16 => "lay {rng.between(1, 12)}"
     17 => "lift {rng.choice(season.duckboards) else 1}"
     18..=19 => Page.all[rng.below(Page.all.size)].name
+    20..=21 => "swap {name} {rng.choice(season.register.bookings.keys()) else "Nobody"}"
     else => "night"
   }
 }
@@ -74,6 +75,12 @@ fn price(letters: Str, kind: Kind) -> Int { letters.bytes.sum(list_price) * perc
 
 fn Guest.rate_on(self, letters: Str) -> Int { min(@quote, price(letters, @kind)) }
 
+fn Guest.move_to(edit self, letters: Str) {
+  @ground = letters
+  has_slept = @owes > 0
+  @stars_lost += if has_slept { 2 } else { 1 }
+}
+
 data Books { guests: Map<Text, Guest> = Map(), takings: Int = 0, stars: Map<Text, Int> = Map() }
 
 fn Books.note(edit self, reply: Reply) {
@@ -89,11 +96,12 @@ fn Books.note(edit self, reply: Reply) {
         quote: price(letters, party.kind),
       }
     }
-    :moved(booking) => {
-      edit guest = @guests[booking.party.name]
-      guest.ground = booking.site.name()
-      has_slept = guest.owes > 0
-      guest.stars_lost += if has_slept { 2 } else { 1 }
+    :moved(booking) => @guests[booking.party.name].move_to(booking.site.name())
+    :swapped(first, second) => {
+      (one, other) = (first.party.name, second.party.name)
+      (ones_ground, others_ground) = (@guests[one].ground, @guests[other].ground)
+      @guests[one].move_to(others_ground)
+      @guests[other].move_to(ones_ground)
     }
     :canceled(departure) => {
       guest = @guests.swap_remove(departure.booking.party.name) else panic("it was booked")
@@ -146,13 +154,21 @@ fn floods_in_tide_table(season: Game, booking: Booking) -> List<Int> {
   })
 }
 
+fn placed_by(reply: Reply) -> List<Booking> {
+  match reply {
+    :booked(booking) | :moved(booking) => [booking]
+    :swapped(first, second) => [first, second]
+    else => []
+  }
+}
+
 test "in any season, the books balance and every flood was on the screen before" (seed: u32) {
   set_time_limit(120s)
   var rng = random.new(seed), playing = Session.new(Game.new(seed)), books = Books {}
   var last_screen = opening(playing.game, seed)
   while not playing.game.is_over {
     reply = playing.handle(parse(random_line(playing.game, edit rng)))
-    if reply is :booked(booking) | :moved(booking) {
+    for booking in placed_by(reply) {
       for tonight in floods_in_tide_table(playing.game, booking) {
         expect last_screen.contains("night {tonight}: {booking.site.name()} FLOODS")
       }
@@ -238,6 +254,47 @@ test "in any season, a table offers just the sites that can be had, and marks th
       expect_table_is_true(playing, show(reply, playing.game), "move {booking.party.name}")
     } else if reply is :booked(_) and playing.game.caller() is not none {
       expect_table_is_true(playing, show(reply, playing.game), "book")
+    }
+  }
+}
+
+// The lines of any caution that come before "Type `yes`", and the reply once it's been confirmed.
+fn insist(edit playing: Session, line: Str) -> (List<Text>, Reply) {
+  reply = playing.handle(parse(line))
+  if reply is not :caution(_) { return ([], reply) }
+  lines = show(reply, playing.game).lines().map(each => "{each}")
+  (copy lines[..lines.size - 1], playing.handle(:confirm))
+}
+
+// What `move` makes of giving a party its partner's site, with the partner out of the way.
+fn move_alone(playing: Session, mover: Booking, partner: Booking) -> (List<Text>, Reply) {
+  var trial = playing
+  _ = trial.handle(:cancel(partner.party.name))
+  insist(edit trial, "move {mover.party.name} {partner.site.name()}")
+}
+
+fn expect_swap_is_two_moves(playing: Session, first: Booking, second: Booking) {
+  var trial = playing
+  (warned, reply) = insist(edit trial, "swap {first.party.name} {second.party.name}")
+  match (move_alone(playing, first, second), move_alone(playing, second, first)) {
+    ((first_warned, :moved(first_after)), (second_warned, :moved(second_after))) => {
+      expect reply == :swapped(first_after, second_after) and warned == first_warned + second_warned
+      var bookings = playing.game.register.bookings
+      for after in [first_after, second_after] { bookings[after.party.name] = after }
+      expect trial.game.register.bookings == bookings
+    }
+    else => expect reply is :refused(_) and warned.is_empty() and trial.game == playing.game
+  }
+}
+
+test "in any season, a swap does just what its two moves would, or nothing" (seed: u32) {
+  set_time_limit(120s)
+  var rng = random.new(seed), playing = Session.new(Game.new(seed))
+  while not playing.game.is_over {
+    _ = playing.handle(parse(random_line(playing.game, edit rng)))
+    booked = playing.game.register.in_order()
+    if rng.chance(0.2) and rng.choice(booked) is some(first) {
+      for second in booked { expect_swap_is_two_moves(playing, first, second) }
     }
   }
 }
