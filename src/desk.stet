@@ -132,6 +132,11 @@ fn trouble_for(given: Caution) -> Text {
 }
 
 pub fn caution(question: Question) -> Text {
+  // Every warning is printed, for each party that it's about.
+  claim every given in question.cautions() {
+    every warning in given.warnings { result.contains("  {warning_line(given.site, warning)}") }
+  }
+
   trouble = match question {
     :place(given) => trouble_for(given)
     :swap(both) => trouble_for(both.first) + trouble_for(both.second)

@@ -284,6 +284,75 @@ pub fn Game.booking_of(self, name: Str) -> Booking {
 // A party has pitched its tent once it has slept a night.
 pub fn Game.has_pitched(self, party: Party) -> Bool { party.stay.first < @today }
 
+// The line in the morning report for a party that's given this booking in place of its own.
+spec fn Game.move_to(self, after: Booking) -> Move {
+  before = @register.bookings.get(after.party.name) else after
+  Move {
+    name: after.party.name,
+    from: before.site,
+    to: after.site,
+    had_pitched: after.party.stay.first < @today,
+  }
+}
+
+// This is the season `before`, except that some parties now have these bookings. Each has been
+// charged for one move, and is down for the morning report in this order.
+pub spec fn Game.follows_moves(self, before: Game, moved: [Booking]) -> Bool {
+  opaque
+  @register.differs_only_by(moved, before.register)
+    and @moves_today == before.moves_today + moved.map(after => before.move_to(after))
+    and identical(self, Game { ..before, register: @register, moves_today: @moves_today })
+    and every after in moved {
+      before.register.bookings.get(after.party.name) is some(earlier)
+        and after.is_one_move_from(earlier, @today)
+    }
+}
+
+// Moving the same parties to the same sites, from the same season, always has the same outcome.
+pub proof fn moves_can_be_redone(
+  before: Game,
+  one: Game,
+  moved: [Booking],
+  other: Game,
+  other_moved: [Booking],
+) {
+  require one.follows_moves(before, moved) and other.follows_moves(before, other_moved)
+  require moved.size == other_moved.size
+  require every at, after in moved {
+    after.party == other_moved[at].party and after.site == other_moved[at].site
+  }
+
+  claim identical(one, other)
+
+  prove every at, after in moved { after == other_moved[at] }
+  prove moved == other_moved
+
+  same_moves_same_season(one, before, other, before, moved)
+}
+
+// What moves leave depends on nothing but the season before them and the new bookings.
+pub proof fn same_moves_same_season(
+  one: Game,
+  one_before: Game,
+  other: Game,
+  other_before: Game,
+  moved: [Booking],
+) {
+  require one.follows_moves(one_before, moved) and other.follows_moves(other_before, moved)
+  claim if one_before.looks_like(other_before) { one.looks_like(other) }
+  claim if identical(one_before, other_before) { identical(one, other) }
+
+  maps_go_by_entries()
+  if identical(one_before.register, other_before.register) {
+    (these, those) = (one.register.bookings.entry_list(), other.register.bookings.entry_list())
+    prove these.size == those.size
+    prove every at in 0..these.size { these[at].key == those[at].key }
+    prove every at in 0..these.size { these[at] == those[at] }
+    prove these == those
+    prove identical(one.register, other.register)
+  }
+}
+
 // A party's booking once it has been moved to this site, and the move for the morning report.
 fn Game.plan_move(self, before: Booking, site: Site) -> (Booking, Move) {
   var after = Booking { ..before, site }
@@ -311,6 +380,9 @@ pub fn Game.move(edit self, name: Str, site: Site, seen: Caution?) -> Placing {
   } else {
     identical(self, old self)
   }
+
+  // It's charged for once, and put down for the morning report.
+  claim if succeeds and result is :placed(booking) { @follows_moves(old self, [booking]) }
 
   // A move to a free site goes through once its caution has been seen.
   claim if seen is some(given)
@@ -347,8 +419,53 @@ pub fn SwapCaution.has_warnings(self) -> Bool {
 
 pub type Swapping = swapped(first: Booking, second: Booking) | held_back(SwapCaution)
 
+// Their sites differ, and each is free for the other party once its holder has left it.
+pub spec fn Game.can_swap(self, first: Booking, second: Booking) -> Bool {
+  first.site != second.site
+    and @is_free_apart_from(second.party, first.party, second.site)
+    and @is_free_apart_from(first.party, second.party, first.site)
+}
+
 // Gives each of two parties the other's site, for the rest of its own stay.
 pub fn Game.swap(edit self, first_name: Str, second_name: Str, seen: SwapCaution?) -> Swapping {
+  // It moves both parties, or else changes nothing.
+  claim if succeeds and result is :swapped(first, second) {
+    first_due = (old self).caution(first.party, first.site)
+    second_due = (old self).caution(second.party, second.site)
+    ((first_due.warnings.is_empty() and second_due.warnings.is_empty())
+        or seen == SwapCaution { first: first_due, second: second_due })
+      and (old @register).bookings.get(first.party.name) is some(first_was)
+      and (old @register).bookings.get(second.party.name) is some(second_was)
+      and first.is_one_move_from(first_was, @today)
+      and second.is_one_move_from(second_was, @today)
+      and (first.site, second.site) == (second_was.site, first_was.site)
+      and @register.bookings.get(first.party.name) == first
+      and @register.bookings.get(second.party.name) == second
+      and @register.differs_only_in_both(first.party.name, second.party.name, old @register)
+  } else {
+    identical(self, old self)
+  }
+
+  claim if succeeds and result is :swapped(first, second) {
+    @follows_moves(old self, [first, second])
+  }
+
+  // It goes through just if both sites can be had, and any caution has been seen.
+  claim if (old self).booking_of(first_name) returns first
+      and (old self).booking_of(second_name) returns second {
+    due = (old self).swap_caution(first, second)
+    if not (old self).can_swap(first, second) {
+      fails
+    } else if due.has_warnings() and seen != due {
+      succeeds and result == :held_back(due)
+    } else {
+      succeeds
+        and result is :swapped(one, other)
+        and one.party == first.party
+        and other.party == second.party
+    }
+  }
+
   first = @booking_of(first_name)
   second = @booking_of(second_name)
   if first.site == second.site { fail Refusal.already_there(first) }

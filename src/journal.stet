@@ -43,6 +43,16 @@ pub data Progress { season: Game, report: Report? = none }
 
 // Makes a change again. The player saw any caution the first time.
 fn Progress.redo(edit self, change: Change) {
+  // A move goes through without being held back, and does nothing else.
+  spec before = old @season
+  claim if succeeds
+      and change is :moved(name, site)
+      and before.register.bookings.get(name) is some(was) {
+    @season.register.bookings.get(name) is some(after)
+      and (after.party, after.site) == (was.party, site)
+      and @season.follows_moves(before, [after])
+  }
+
   match change {
     :booked(site) => {
       seen = @season.caller().map(party => @season.caution(party, site))
@@ -51,7 +61,20 @@ fn Progress.redo(edit self, change: Change) {
     :turned_away => _ = @season.turn_away()
     :moved(name, site) => {
       seen = @season.caution(@season.booking_of(name).party, site)
-      _ = @season.move(name, site, seen)
+      _placing = @season.move(name, site, seen)
+      prove _placing is :placed(_)
+      prove if _placing is :placed(booking) { @season.follows_moves(before, [booking]) }
+      prove if _placing is :placed(booking) and before.register.bookings.has(name) {
+        booking.party.name == name
+      }
+
+      prove if _placing is :placed(booking) and @season.register.bookings.get(name) is some(after) {
+        after == booking
+      }
+
+      prove if _placing is :placed(booking) and @season.register.bookings.get(name) is some(after) {
+        identical([after], [booking])
+      }
     }
     :swapped(first, second) => {
       seen = @season.swap_caution(@season.booking_of(first), @season.booking_of(second))
@@ -93,12 +116,20 @@ pub fn handle_and_redo(edit playing: Session, edit replayed: Progress, command: 
     replayed.season.booking_of(booking.party.name) returns found and found.party == booking.party
   }
 
+  prove if reply is :swapped(first, second) {
+    replayed.season.booking_of(first.party.name) returns one
+      and replayed.season.booking_of(second.party.name) returns other
+      and one.party == first.party
+      and other.party == second.party
+  }
+
   if change_in(reply) is some(change) {
     replayed.redo(change) catch refusal {
       prove reply is not :turned_away(_)
       prove reply is not :canceled(_)
       prove reply is not :booked(_)
       prove reply is not :moved(_)
+      prove reply is not :swapped(_, _)
       fail refusal
     }
   }
@@ -110,11 +141,29 @@ pub fn handle_and_redo(edit playing: Session, edit replayed: Progress, command: 
   prove if reply is :turned_away(_) { agree }
   prove if reply is :canceled(_) { agree }
   prove if reply is :booked(_) { agree }
-  prove if reply is :moved(_) and command is :move(_, _) { agree }
-  prove if reply is :moved(_) and command is :confirm {
-    identical(replayed.season.register, playing.game.register)
+  spec before = old replayed.season
+  spec redone = replayed.season.register.bookings
+  prove if reply is :moved(booking) { replayed.season.register.has_on(booking.party, booking.site) }
+  prove if reply is :moved(_) { agree } by {
+    if reply is :moved(booking) and redone.get(booking.party.name) is some(again) {
+      prove replayed.season.follows_moves(before, [again])
+      game.moves_can_be_redone(before, replayed.season, [again], playing.game, [booking])
+    }
   }
 
-  prove if reply is :moved(_) and command is :confirm { agree }
+  prove if reply is :swapped(first, second) {
+    replayed.season.register.has_on(first.party, first.site)
+      and replayed.season.register.has_on(second.party, second.site)
+  }
+
+  prove if reply is :swapped(_, _) { agree } by {
+    if reply is :swapped(first, second)
+        and redone.get(first.party.name) is some(one)
+        and redone.get(second.party.name) is some(other) {
+      prove replayed.season.follows_moves(before, [one, other])
+      game.moves_can_be_redone(before, replayed.season, [one, other], playing.game, [first, second])
+    }
+  }
+
   reply
 }

@@ -30,6 +30,20 @@ pub spec fn Booking.charge_for(self, night: Int) -> Int {
   }
 }
 
+// This is the `earlier` booking after one move on this day, and at no other cost.
+pub spec fn Booking.is_one_move_from(self, earlier: Booking, day: Int) -> Bool {
+  (now, was) = (@visit.grievances, earlier.visit.grievances)
+  nights_slept = max(day - earlier.party.stay.first, 0)
+  self == Booking { ..earlier, site: @site, visit: Visit { ..earlier.visit, grievances: now } }
+    and now.moves_before_arrival
+      == was.moves_before_arrival + (if nights_slept == 0 { 1 } else { 0 })
+    and now.moves_after_pitching
+      == was.moves_after_pitching + (if nights_slept > 0 { 1 } else { 0 })
+    and now.noisy_nights == was.noisy_nights
+    and now.cut_off_nights == was.cut_off_nights
+    and now.missed_wish == was.missed_wish
+}
+
 pub spec fn holds(booking: Booking, pitch: Pitch, night: Int) -> Bool {
   (booking.site.first == pitch or booking.site.last == pitch)
     and booking.party.stay.first <= night <= booking.party.stay.last
@@ -66,6 +80,22 @@ pub spec fn Register.differs_only_in(self, name: Str, before: Register) -> Bool 
   }
 }
 
+pub spec fn Register.differs_only_in_both(self, first: Str, second: Str, before: Register) -> Bool {
+  every other: Text {
+    other == first or other == second or @bookings.get(other) == before.bookings.get(other)
+  }
+}
+
+// These bookings have taken their parties' places, and the rest are as they were, in order.
+pub spec fn Register.differs_only_by(self, rewritten: [Booking], before: Register) -> Bool {
+  @bookings.keys() == before.bookings.keys()
+    and (every booking in rewritten { @bookings.get(booking.party.name) == booking })
+    and every name: Text {
+      rewritten.any(booking => booking.party.name == name)
+        or @bookings.get(name) == before.bookings.get(name)
+    }
+}
+
 pub fn Register.new() -> Register { Register {} }
 
 // Returns another party's booking that keeps this party off the site. A `partner` that's moving at
@@ -90,6 +120,10 @@ pub fn Register.put(edit self, booking: Booking) {
   claim fails == ((old self).obstacle(booking.party, booking.site) is not none)
   claim if fails { identical(self, old self) }
   claim if succeeds { @bookings.get(booking.party.name) == booking }
+  claim if succeeds and (old @bookings).has(booking.party.name) {
+    @differs_only_by([booking], old self)
+  }
+
   claim every name: Text {
     name == booking.party.name or @bookings.get(name) == (old @bookings).get(name)
   }
@@ -98,11 +132,14 @@ pub fn Register.put(edit self, booking: Booking) {
   @bookings[booking.party.name] = booking
 }
 
-// Writes two bookings in at once, so that each can take ground that the other is giving up.
+// Rewrites two bookings at once, so that each can take ground that the other is giving up.
 pub fn Register.put_both(edit self, first: Booking, second: Booking) {
+  proved require @bookings.has(first.party.name) and @bookings.has(second.party.name)
+  proved require first.party.name != second.party.name
   proved require @obstacle(first.party, first.site, second.party) is none
   proved require @obstacle(second.party, second.site, first.party) is none
   proved require not first.is_in_the_way(second.site, second.party.stay)
+  claim @differs_only_by([first, second], old self)
 
   @bookings[first.party.name] = first
   @bookings[second.party.name] = second

@@ -50,13 +50,9 @@ pub proof fn laying_gives_what_was_supposed(
   }
 
   if playing.game.outlook() returns before
-      and playing.relaid(duckboards).game.outlook() returns after {
-    ground.order_of_laying_is_ignored(
-      before.survey,
-      before.level(tonight),
-      after.duckboards,
-      duckboards,
-    )
+      and playing.relaid(duckboards).game.outlook() returns after
+      and before.level(tonight) returns level {
+    ground.order_of_laying_is_ignored(before.survey, level, after.duckboards, duckboards)
   }
 }
 
@@ -89,9 +85,28 @@ pub fn handle_in_both(edit one: Session, edit other: Session, command: Command) 
   prove if command is :refuse { agree }
   prove if command is :cancel(_) { agree }
   prove if command is :book(_) { agree }
+  prove if command is :move(_, _) | :swap(_, _) { reply == other_reply }
+  prove if command is :confirm and reply is :moved(_) { reply == other_reply }
+  prove if command is :confirm and reply is :swapped(_, _) { reply == other_reply }
+  prove if reply is :moved(_) | :swapped(_, _) { reply == other_reply }
+  spec before = old one.game
+  spec other_before = old other.game
+  prove if reply is :moved(booking) { other.game.follows_moves(other_before, [booking]) }
+  prove if reply is :swapped(first, second) {
+    other.game.follows_moves(other_before, [first, second])
+  }
+
+  prove if reply is :moved(_) | :swapped(_, _) { one.game.looks_like(other.game) } by {
+    if reply is :moved(booking) {
+      game.same_moves_same_season(one.game, before, other.game, other_before, [booking])
+    } else if reply is :swapped(first, second) {
+      game.same_moves_same_season(one.game, before, other.game, other_before, [first, second])
+    }
+  }
+
   prove if command is :move(_, _) { agree }
+  prove if command is :swap(_, _) { agree }
   prove if command is :confirm and reply is :booked(_) { agree }
-  prove if command is :confirm and reply is :moved(_) { agree }
   prove if command is :confirm { agree }
   prove (reply is :morning(_)) == (other_reply is :morning(_))
   prove if command is :night and reply is not :morning(_) { agree }

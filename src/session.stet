@@ -14,10 +14,10 @@ import ./weather { Night }
 // What a caution asks the player to confirm: one party's site, or a whole swap.
 pub type Question = place(Caution) | swap(SwapCaution)
 
-spec fn Question.includes(self, caution: Caution) -> Bool {
+pub spec fn Question.cautions(self) -> [Caution] {
   match self {
-    :place(only) => caution == only
-    :swap(both) => caution == both.first or caution == both.second
+    :place(caution) => [caution]
+    :swap(both) => [both.first, both.second]
   }
 }
 
@@ -47,6 +47,12 @@ pub type Session { pub readonly game: Game, shown: Question? = none }
       and @game.is_free_for(caution.party, caution.site)
       and caution == @game.caution(caution.party, caution.site)
   }
+  claim if @shown is some(:swap(both)) {
+    @game.register.bookings.get(both.first.party.name) is some(first)
+      and @game.register.bookings.get(both.second.party.name) is some(second)
+      and @game.can_swap(first, second)
+      and both == @game.swap_caution(first, second)
+  }
 
 pub fn Session.new(game: Game) -> Session { Session { game } }
 
@@ -68,7 +74,7 @@ pub fn Session.handle(edit self, command: Command) -> Reply {
       or (old @game).caution(after.party, after.site).warnings.is_empty()
       or (command is :confirm
         and old @shown is some(question)
-        and question.includes((old @game).caution(after.party, after.site)))
+        and question.cautions().has((old @game).caution(after.party, after.site)))
   }
 
   // A caller can have any free site of the right width, at once unless there's a caution to give.
@@ -99,6 +105,55 @@ pub fn Session.handle(edit self, command: Command) -> Reply {
   claim if command is :confirm and old @shown is some(:place(caution)) {
     result is :booked(_) | :moved(_) and @game.register.has_on(caution.party, caution.site)
   }
+
+  // Two parties can be swapped just if each one's site is free for the other. It happens at once
+  // unless trouble is predicted for either.
+  claim every name, first in (old @game).register.bookings {
+    every other_name, second in (old @game).register.bookings {
+      if command is :swap(typed, other_typed)
+          and name.equals_no_case_ascii(typed)
+          and other_name.equals_no_case_ascii(other_typed) {
+        first_due = (old @game).caution(first.party, second.site)
+        second_due = (old @game).caution(second.party, first.site)
+        if not (old @game).can_swap(first, second) {
+          result is :refused(_)
+        } else if first_due.warnings.is_empty() and second_due.warnings.is_empty() {
+          result is :swapped(one, other)
+            and one.party == first.party
+            and other.party == second.party
+        } else {
+          result == :caution(:swap(SwapCaution { first: first_due, second: second_due }))
+        }
+      }
+    }
+  }
+
+  // A cautioned swap goes through on `yes`.
+  claim if command is :confirm and old @shown is some(:swap(both)) {
+    result is :swapped(first, second)
+      and first.party == both.first.party
+      and second.party == both.second.party
+  }
+
+  // A swap moves the two parties that were named, or nobody.
+  claim if command is :swap(typed, other_typed) {
+    if result is :swapped(first, second) {
+      first.party.name.equals_no_case_ascii(typed)
+        and second.party.name.equals_no_case_ascii(other_typed)
+    } else {
+      identical(@game, old @game)
+    }
+  }
+
+  // Each of them gets the site that the other had.
+  claim if result is :swapped(first, second) {
+    (old @game).register.has_on(first.party, second.site)
+      and (old @game).register.has_on(second.party, first.site)
+  }
+
+  // A swap costs each party just what a move does, and neither changes anything else.
+  claim if result is :moved(booking) { @game.follows_moves(old @game, [booking]) }
+  claim if result is :swapped(first, second) { @game.follows_moves(old @game, [first, second]) }
 
   claim if command is :confirm and old @shown is none { result is :nothing_to_confirm }
 
