@@ -324,9 +324,6 @@ pub proof fn moves_can_be_redone(
 
   claim identical(one, other)
 
-  prove every at, after in moved { after == other_moved[at] }
-  prove moved == other_moved
-
   same_moves_same_season(one, before, other, before, moved)
 }
 

@@ -20,7 +20,6 @@ pub fn Session.relaid(self, wanted: [Dip]) -> Session {
     _ = playing.handle(:lift(dip))
   }
 
-  prove playing.game.duckboards.first() is none
   for done, dip in wanted {
     invariant playing.game.duckboards.size <= done
     invariant if wanted.size <= 3 {
@@ -49,6 +48,7 @@ pub proof fn laying_gives_what_was_supposed(
     after.impact(site, tonight) == Outlook { ..before, duckboards }.impact(site, tonight)
   }
 
+  // The same dips have duckboards, though they may be listed in another order.
   if playing.game.outlook() returns before
       and playing.relaid(duckboards).game.outlook() returns after
       and before.level(tonight) returns level {
