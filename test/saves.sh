@@ -72,3 +72,15 @@ kept=$(grep -c 'Moved: Drake' out)
 } | "$PROGRAM" --seed 1 > out
 grep -q "^Couldn't save to xxx" out
 echo 'lay 5' | "$PROGRAM" --resume Long | grep -q 'Duckboards: on 4 5, and 1 spare'
+
+# A day of 100,001 swaps is saved and resumed, and each is two lines of the morning report.
+{
+  printf 'book G\nbook C\n'
+  yes 'swap Blythe Wade' | head -n 100000
+  printf 'swap Wade '; head -c 10000000 /dev/zero | tr '\0' x
+  printf '\nsave Swaps\nswap Wade Blythe\n'
+} | "$PROGRAM" --seed 7 > out
+grep -q '^Nobody of that name' out
+echo night | "$PROGRAM" --resume Swaps > out
+[ "$(grep -c 'Moved: Blythe' out)" = 100001 ]
+[ "$(grep -c 'Moved: Wade' out)" = 100001 ]
