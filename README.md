@@ -25,6 +25,11 @@ nights and waits for a `yes`. When the calls are done, `night` lets the tide in,
 say. Before that you can `lay 3` a duckboard, `move Drake DE` or look at the `map` and the `tides`.
 `help` lists the commands, and `rules` says what guests will and won't forgive.
 
+`swap Rahman Ainsley` gives two parties each other's sites, for the rest of their own stays, with no
+need for a third site. It counts as one move for each. If trouble is predicted for either, there's
+one caution, and `yes` carries out the whole swap. It's refused if they need different widths, or if
+someone else has one of the sites on a night that it's needed.
+
 ## Saving and resuming
 `save Dunes` keeps the season in a new file, Dunes, in the current folder. The name is one word with
 no slash, and a name that's taken is refused. From then on the season saves itself: each change is
@@ -61,14 +66,19 @@ a crash. `stet prove --list-claims` gives their exact words.
 - No two parties hold the same pitch on the same night, or have the same name.
 - A caller can be booked, and a party moved, just where the site is free and of the right width. It
   happens at once if no trouble is predicted, and otherwise on `yes`.
+- Two parties can be swapped just if their sites differ, are of the same width, and are free of
+  everyone else on the nights that they're needed. It happens at once if no trouble is predicted for
+  either, and otherwise on `yes`.
+- A swap gives each of the two parties that you named the other's site, or else changes nothing. No
+  other booking changes. Which refusal you get is only tested.
 - A call ends only when you book or refuse it, any caller can be refused, and nobody gets a booking
   except by `book` or `yes`.
 - A party gets a site that's predicted to flood or be cut off only by a `yes`, as the next command
   after a caution that has a line for every such night. The caution has been written out before the
   `yes` is carried out. What a line says after its night is only tested.
-- A party keeps its site, its nights and its rate, unless you move it or cancel it, its stay ends, or
-  its site floods while it's there. In the last three cases it does leave, and nobody is left at
-  the end of the season.
+- A party keeps its site, its nights and its rate, unless you move it, swap it or cancel it, its
+  stay ends, or its site floods while it's there. In the last three cases it does leave, and nobody
+  is left at the end of the season.
 - `night` goes through just when the day's calls are answered and the season isn't over.
 - Looking something up, being cautioned or being refused leaves the season as it was.
 
@@ -78,9 +88,11 @@ a crash. `stet prove --list-claims` gives their exact words.
   bill is never negative, or more than the booked rate for the whole stay. A flooded party pays
   nothing and gets £100 a pitch, and nobody else gets anything. That the screens show these prices
   is only tested.
+- A swap costs each party just what a move does: one move is counted against its review, as before
+  or after its first night, and its quoted rate and its bill so far stay as they were.
 - A review goes by all the trouble that was counted, and more trouble never earns more stars. Better
   reviews never lower the rating, and a higher rating never brings fewer calls for the same luck.
-  Counting the trouble is only tested.
+  Counting the trouble, other than moves, is only tested.
 
 **What you aren't told**
 - No prediction, page, caution or refusal depends on the real ground, the real wind, a forecast that
@@ -109,8 +121,9 @@ a crash. `stet prove --list-claims` gives their exact words.
 The map and the price list, the tides and winds and the water level that's predicted from them, which
 heights get corrected, noise, reading commands, exit codes, and the wording and layout of what's
 printed. Random seasons are checked against a separate set of books, for money, stars and the prices
-that are shown, and their tables against what `book` and `move` then do. Simulated wardens check
-that care usually pays the lease, while greed and timidity seldom do.
+that are shown, their tables against what `book` and `move` then do, and their swaps against the two
+moves made alone. Simulated wardens check that care usually pays the lease, while greed and timidity
+seldom do.
 
 For saving: that a changed byte is noticed, that a season in use is refused, and the replies to
 `save`. Random seasons are stopped and resumed, and compared with ones where `call` was typed.
