@@ -80,7 +80,7 @@ a crash. `stet prove --list-claims` gives their exact words.
   stay ends, or its site floods while it's there. In the last three cases it does leave, and nobody
   is left at the end of the season.
 - `night` goes through just when the day's calls are answered and the season isn't over.
-- Looking something up, being cautioned or being refused leaves the season as it was.
+- Looking something up, or a command that's cautioned or refused, leaves the season as it was.
 
 **Money and reviews**
 - The takings change only by the bills and damages of those who leave, each counted once.
@@ -92,30 +92,33 @@ a crash. `stet prove --list-claims` gives their exact words.
   or after its first night, and its quoted rate and its bill so far stay as they were.
 - A review goes by all the trouble that was counted, and more trouble never earns more stars. Better
   reviews never lower the rating, and a higher rating never brings fewer calls for the same luck.
-  Counting the trouble, other than moves, is only tested.
+  Every move is counted. The rest of the counting, how many stars each trouble costs, and that the
+  rating is the average of the last ten reviews, are only tested.
 
 **What you aren't told**
 - No prediction, page, caution or refusal depends on the real ground, the real wind, a forecast that
   isn't out yet, or who is still to call, except through what you already know, such as the survey.
   Nor does the screen that welcomes you back, beyond the report that it repeats. Answering a call
   shows the next caller, and a morning report shows that night's water. That the report gives away
-  nothing of later nights, or of ground that the water didn't come near, is only tested.
+  nothing of later nights, or of ground that the water didn't come near, is only tested. The seed
+  isn't hidden, so you can learn a season's secrets by playing it again.
 
 **Saving**
-- Redoing the change that's kept for a command gives the very season that the command did, secrets
-  and all, and the same morning report. A command with no change to keep leaves the season as it
-  was. Typing `call` leaves play just as starting afresh from that season would. This is proved for
-  one command at a time. Writing a whole season's changes as bytes, reading them back and redoing
-  them in order is only tested.
-- Once a season is saved, each change is passed to the code that adds it to the file, and nothing
-  more is printed until that has succeeded and synced what it wrote. That it writes the right bytes,
-  in an order that survives a kill, is only tested.
-- A change is written only after the file has been read and found to hold what this game left in it,
-  and never over the changes that are there already. Only the header is rewritten.
-- `save` writes only by the library's call for making a new file. Opening a file to resume it writes
-  nothing, and a season that isn't saved writes nothing until you type `save`.
-- The bytes of a season read back from a finished file, and from one that's marked as being added
-  to, whatever follows them. A finished file that's cut short anywhere is refused.
+- Playing a saved change again gives just what your command gave: the same season, secrets and all,
+  and the same morning report. A command that has no change to save leaves the season as it was.
+  Taking up play from that season is the same as typing `call`. This is proved for one command at a
+  time. That a whole season comes back from its file is only tested.
+- While the game is saving to a file, it shows a change's reply only after the step that saves it
+  has succeeded, and flushed what it wrote to the disk. It's only tested that `save` and `--resume`
+  turn this saving on, and that the right bytes are written, in an order that survives a kill.
+- Before it writes a change, the game checks that the file it has open still holds what it left
+  there. It never writes over the earlier changes. That a change fails if the file has been removed,
+  or another has taken its name, is only tested.
+- `save` only ever makes a new file. Opening a file to resume it writes nothing, and a season that
+  isn't saved writes nothing until you type `save`.
+- The check for damage accepts a whole file, and one with a half-written change at its end. It
+  refuses a whole file that has since been cut short anywhere. That `--resume` makes this check is
+  only tested.
 
 ## What's only tested
 The map and the price list, the tides and winds and the water level that's predicted from them, which
