@@ -46,3 +46,53 @@ warning at either end. It takes something outside the game to touch the file, so
   and the game piped into itself. 200,000 swaps took 2 s, and resumed in 1 s.
 
 Not tried: a read-only save, since the review ran as root, and a `save` whose sync or lock fails.
+
+## 2027-01-08, a second review, at dd1ef32
+
+### Bug: the survey isn't corrected when the water proves too deep for a duckboard
+**Input.** Bridge dip 3, the only dip on the way to C, and book C for nights 7 and 8:
+
+    days() { for i in $(seq $1); do printf 'r\nr\nr\nr\nr\nnight\n'; done; }
+    (echo lay 3; days 6; echo book C; days 1; echo pitches; days 1) | tmp/main --seed 4428
+
+**Right answer.** NOTES.md says that a surveyed height "is corrected when a night's water contradicts
+it". The survey has dip 3 at 4.41, so its duckboard should do up to 4.81. On night 7 the water is at
+4.74, and the report says `Meyer on C was marooned until the ebb.` That can only mean that dip 3 is
+below 4.34. So that report should correct it, and day 8, which predicts 4.74 again, should warn that
+Meyer will be cut off.
+
+**What it did.** It made no correction. On day 8, `pitches` still said that C is cut off above 4.81,
+and the evening gave no warning. Meyer was marooned again, at 4.73, and gave three stars. The water
+was below its prediction on both nights, and nothing told the player why the duckboard had failed.
+
+It costs stars, and never hides a flood. In 2,000 seasons with the duckboards down and the low
+pitches kept full, 258 had a party cut off at a level that the next morning's survey still called
+safe. In 25, that site was later predicted dry at that level or higher, and was cut off again.
+
+### For the owner to decide
+- **The hint after `save` doesn't always work as it's printed.** `save Dunes(2)` says to use
+  `--resume Dunes(2)`, which is a syntax error in the shell. `save "Dunes"` keeps the quotes in the
+  file's name, so `--resume "Dunes"` gets `no such file or folder`. The season is safe, and the words
+  are the ticket's. Should the hint quote such a name?
+- **A `save` that fails can leave a file that goes stale.** NOTES.md allows this. With its lock made
+  to fail, `save Z` answers `Couldn't save to Z.`, and a second try answers `Z already exists.` Once
+  locks work, Z resumes with no warning, but without anything that was played after the first try.
+  Should a failed `save` remove its file, or say that it left one?
+
+### What was tried, and found right
+- Those 2,000 seasons, through the built game, against a model that was given the real heights. That
+  covers what the first review took on trust: of 328,000 party-nights, 1,981 had exactly 40 or 41 cm
+  of water at a duckboard. It also compared the map, `tides`, `pitches`, `reviews`, the evening's
+  warnings, what the sea covered, 15,800 corrections and all four closing verdicts.
+- 2,870 runs with an error or a kill injected at each system call on files and streams, during
+  `save`, `--resume`, a booking, a swap and a night. That includes syncs and locks that fail. Once
+  saved, each season resumed with every change whose reply was shown, and never part of a swap. The
+  game panicked only when `fcntl` kept failing on the standard streams, which a player won't meet.
+- A read-only save, alone and beside other games, an unreadable one, folders that can't be written or
+  listed, and a strict umask. The game ran without root's right to override file modes.
+- A real terminal: Ctrl-C, Ctrl-D, Ctrl-S, hanging up with half a line typed, stopping and continuing
+  the game, and non-blocking input. Through pipes, 11 minutes with no input, and with no reader.
+- Resuming a pipe, a device, a loop of links, a hard link and a save padded to 2 GB, and with the
+  standard streams closed. Renaming the folder during play, 32 more odd names, and a 200 MB line.
+
+Not tried: a network or FAT disk, and resuming on another kind of machine.
