@@ -688,3 +688,47 @@ test "an earlier build's save resumes as the season that was played" with scenar
       """)
   })
 }
+
+// Types a line to a game that's waiting for one, and returns its reply.
+fn ask(process: HostProcess, line: Str) -> Text {
+  before = process.stdout()
+  process.type_text("{line}\n")
+  expect becomes_true(1s, () => process.stdout() != before)
+  process.stdout().trim_prefix(before)
+}
+
+const goodbye = "You hang up your waders with £0 in the tin.\n"
+
+fn no_longer_in(name: Str) -> Text {
+  "{name} no longer holds this season. Type `save NAME` to keep it, or `quit` again.\n\n"
+}
+
+fn saved_in(name: Str) -> Text {
+  "Saved in {name}. Go on another day with `--resume {name}`.\n\n"
+}
+
+test "quit stops once to say that the file is gone, or is an older copy" with scenarios {
+  with_tool(() => {
+    process = saving_game()
+    older = each(none, read_file_bytes("Dunes"))
+    for line in ["book FG", "refuse", "night"] { _ = ask(process, line) }
+    if older is some(contents) { write_file("Dunes", contents) } else { remove_file("Dunes") }
+    expect ask(process, "quit") == no_longer_in("Dunes")
+    expect ask(process, "quit") == "{goodbye}\n"
+    expect process.wait_for_exit(1s) == 0 and read_file_bytes("Dunes") == older
+  })
+}
+
+test "save rescues the whole of a season whose file is gone, by any free name" with scenarios {
+  with_tool(() => {
+    process = saving_game()
+    _ = ask(process, "book FG")
+    remove_file("Dunes")
+    name = each("Other", "Dunes")
+    expect ask(process, "save {name}") == saved_in(name)
+    _ = ask(process, "lay 3")
+    expect ask(process, "quit") == "{goodbye}Your season is saved in {name}.\n\n"
+    expect process.wait_for_exit(1s) == 0
+    expect resumed(name, "map\n").ends_with(last_reply(1, "book FG\nlay 3\n", "map"))
+  })
+}
