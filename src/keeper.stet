@@ -1,4 +1,5 @@
 // Keeps the journal of the season that's being played, in its file once it has one.
+import io
 import ./journal { Journal, Progress }
 import ./save_file { SaveFile, Unusable }
 import ./session { Reply }
@@ -25,6 +26,13 @@ pub fn resume(name: Str) -> (Keeper, Progress) {
 // Does what has to be done before this reply is shown. Fails if a saved season's change can't be
 // put in its file.
 pub fn Keeper.keep(edit self, reply: Reply) -> Notice? {
+  // The player is only told that the season is in a file that has just been found to hold it.
+  claim if succeeds and result is some(:saved(name) | :already_saved(name) | :left_in(name)) {
+    @file is some(file)
+      and file.name == name
+      and any io.File.read_all(_, _) returned contents { file.is_held_by(contents) }
+  }
+
   // A saved season stays saved, and each of its changes is added to its file, once.
   claim if old @file is not none { @file is not none and save_file.create never called }
   claim if succeeds and old @file is not none and journal.change_in(reply) is some(change) {

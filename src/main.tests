@@ -1,6 +1,7 @@
 // These tests run the real main on a simulated machine.
 import codec
 import file_details
+import io
 import random
 import tasks
 import server/scenarios {
@@ -561,8 +562,8 @@ test "wherever a season stops and resumes, it goes on as if call was typed" (see
   })
 }
 
-fn saved_changes() -> List<Change> {
-  file = read_file_bytes("Dunes") else panic("it's saved")
+fn saved_changes(name: Str = "Dunes") -> List<Change> {
+  file = read_file_bytes(name) else panic("it's saved")
   body = layout.body_in(file) else panic("the file isn't whole")
   layout.decode(body)?.changes else panic("the body isn't a journal")
 }
@@ -730,5 +731,138 @@ test "save rescues the whole of a season whose file is gone, by any free name" w
     expect ask(process, "quit") == "{goodbye}Your season is saved in {name}.\n\n"
     expect process.wait_for_exit(1s) == 0
     expect resumed(name, "map\n").ends_with(last_reply(1, "book FG\nlay 3\n", "map"))
+  })
+}
+
+// What another program may do to a season's file.
+type Mishap =
+  | removed
+  | renamed
+  | replaced_by_copy
+  | replaced_by_folder
+  | overwritten
+  | cut_short
+  | added_to
+  | made_unreadable
+
+fn cause(mishap: Mishap, name: Str) {
+  path: Path = "./{name}"
+  contents = read_file_bytes(name) else panic("it's saved")
+  match mishap {
+    :removed => io.remove(path)
+    :renamed => io.rename(path, "Elsewhere")
+    :replaced_by_copy => io.save(path, contents)
+    :replaced_by_folder => {
+      io.remove(path)
+      io.make_folders(path)
+    }
+    :overwritten => write_file(name, layout.contents(layout.encode(Journal { seed: 2 })))
+    :cut_short => io.open_to_write(path).resize(contents.size - 1)
+    :added_to => io.open_to_write(path).add("\n")
+    :made_unreadable => file_details.chmod(path, 0o200)
+  }
+}
+
+type FileName = dunes | other
+type Step = change | save(FileName) | quit | suffer(Mishap)
+
+// Plays these steps in a season that starts out saved, and works out each reply for itself.
+fn expect_the_truth_about_files(steps: [Step]) {
+  process = saving_game()
+  var home: Text? = "Dunes", suffered: Mishap? = none, changes = List<Change>()
+  for step in steps {
+    before = main_host().edit_disk(disk => copy disk.files)
+    held_by = if suffered is none { home } else { none }
+    match step {
+      :suffer(mishap) => if held_by is some(name) {
+        cause(mishap, name)
+        suffered = mishap
+      }
+      :change => {
+        is_laying = changes.size % 2 == 0
+        line = if is_laying { "lay 3" } else { "lift 3" }
+        if suffered is not none | some(:made_unreadable) {
+          process.type_text("{line}\n")
+          expect process.wait_for_exit(1s) == 1
+        } else {
+          expect ask(process, line).starts_with("Duckboards:")
+          changes.push(if is_laying { :laid(3) } else { :lifted(3) })
+        }
+      }
+      :save(choice) => {
+        name = if choice is :dunes { "Dunes" } else { "Other" }
+        is_taken = io.exists("./{name}")
+        reply = ask(process, "save {name}")
+        (home, suffered) = (held_by, none)
+        if held_by is some(holder) {
+          expect reply == "This season is already saved in {holder}.\n\n"
+        } else if is_taken {
+          expect reply == "{name} already exists. Choose another name.\n\n"
+        } else {
+          expect reply == saved_in(name)
+          home = name
+        }
+      }
+      :quit => if home is some(name) and suffered is not none {
+        expect ask(process, "quit") == no_longer_in(name) and process.wait_for_exit(1s) is none
+        (home, suffered) = (none, none)
+      } else {
+        assurance = home.map(name => "Your season is saved in {name}.\n") else ""
+        expect ask(process, "quit") == "{goodbye}{assurance}\n" and process.wait_for_exit(1s) == 0
+      }
+    }
+
+    if home is some(name) and suffered is none { expect saved_changes(name) == changes }
+    for name, contents in before {
+      may_change = name == held_by and step is :change | :suffer(_)
+      expect may_change or read_file_bytes(name) == contents
+    }
+
+    if process.exit_code() is not none { return }
+  }
+}
+
+test "whatever befalls its files, a season is called saved just when it is" (steps: List<Step>)
+    with scenarios {
+  set_time_limit(120s)
+  with_tool(() => expect_the_truth_about_files(steps + [:quit]))
+}
+
+test "quit and save each notice every kind of mishap, and play goes on" with scenarios {
+  with_tool(() => {
+    noticing = each(Step.quit, :save(:dunes), :save(:other))
+    expect_the_truth_about_files([
+      :change,
+      :suffer(each(Mishap.all)),
+      noticing,
+      :change,
+      :save(:other),
+      :change,
+      :quit,
+    ])
+  })
+}
+
+test "what's added to a file is noticed even if a kill had left it mid-change" with scenarios {
+  with_tool(() => {
+    body = layout.encode(Journal { seed: 1 })
+    write_file("Dunes", layout.header(body, :adding) + body + [0xc1])
+    process = start_command("--resume Dunes")
+    expect becomes_true(1s, () => process.stdout().contains("Welcome back."))
+    expect ask(process, "save Other") == "This season is already saved in Dunes.\n\n"
+    cause(:added_to, "Dunes")
+    expect ask(process, "quit") == no_longer_in("Dunes")
+  })
+}
+
+test "an intact read-only file still counts as saved" with scenarios {
+  with_tool(() => {
+    process = saving_game()
+    file_details.chmod("Dunes", 0o444)
+    expected =
+      "This season is already saved in Dunes.\n\n{goodbye}Your season is saved in Dunes.\n\n"
+    expect ask(process, "save Other") + ask(process, "quit") == expected
+    expect process.wait_for_exit(1s) == 0
+    expect resumed("Dunes", "save Other\nquit\n").ends_with(expected)
   })
 }

@@ -76,6 +76,8 @@ pub fn open(name: Str) -> SaveFile {
 
 pub fn SaveFile.journal(self) -> Journal? { layout.decode(@body) }
 
+pub spec fn SaveFile.is_held_by(self, contents: [u8]) -> Bool { layout.body_in(contents) == @body }
+
 // The change is on the disk when this returns. If it's stopped or fails, the file still resumes,
 // with all of the change or none of it.
 pub fn SaveFile.add(edit self, change: Change) {
