@@ -27,6 +27,7 @@ None.
 17. The game never overwrites a file that isn't this season's save.
 18. A swap moves both parties or neither, and nobody else.
 19. A swap costs each party exactly what one move to that site would, in stars and in price.
+20. The game says that my season is saved in a file only if that file holds it at that moment.
 
 ## Other rules
 - Water covers ground that's strictly below it, and doesn't cross corners. There's one high water a
@@ -69,8 +70,12 @@ None.
   file may stay, holding the season as it was then.
 - Only a change to the season writes to its file. If the file has been removed, renamed, replaced or
   edited since the game last wrote it, that change fails and the game exits.
-- A file that's read-only resumes, so that it can be looked at. The first change fails, and the game
-  exits.
+- If `quit` or `save NAME` finds the file in that state, or can't read it, the season becomes an
+  unsaved one, and the file is unlocked and left alone. An exact copy in its place counts as a
+  replacement. `quit` says so and plays on. `save` answers as for any unsaved season, so if it's
+  refused, the next `quit` ends the game at once.
+- A file that's read-only resumes, so that it can be looked at, and counts as saved. The first change
+  fails, and the game exits.
 - A saved season is played again by today's rules. A version of the game in which a seed or a command
   gives a different season has to refuse the older saves.
 - Resuming shows the latest morning report, the day's heading and the call, or for a finished season

@@ -11,6 +11,7 @@ pub type Notice =
   | name_taken(name: Text)
   | not_saved(name: Text)
   | left_in(name: Text)
+  | no_longer_in(name: Text)
 
 pub type Keeper { pub readonly written: Journal, file: SaveFile? = none }
 
@@ -33,8 +34,18 @@ pub fn Keeper.keep(edit self, reply: Reply) -> Notice? {
       and any io.File.read_all(_, _) returned contents { file.is_held_by(contents) }
   }
 
-  // A saved season stays saved, and each of its changes is added to its file, once.
-  claim if old @file is not none { @file is not none and save_file.create never called }
+  // A saved season stays saved, unless `save` or `quit` finds that its file is lost.
+  claim if old @file is not none {
+    (@file is not none and save_file.create never called)
+      or (reply is :save(_) | :goodbye and SaveFile.is_intact returned false)
+  }
+
+  // `quit` always says which it is.
+  claim if succeeds and reply is :goodbye and old @file is some(file) {
+    result == if @file is none { Notice.no_longer_in(file.name) } else { :left_in(file.name) }
+  }
+
+  // Each of a saved season's changes is added to its file, once.
   claim if succeeds and old @file is not none and journal.change_in(reply) is some(change) {
     any SaveFile.add(_, added) returned _ { added == change }
   }
@@ -54,12 +65,19 @@ pub fn Keeper.keep(edit self, reply: Reply) -> Notice? {
 
   match reply {
     :save(name) => @save(name)
-    :goodbye => @file.map(file => Notice.left_in(file.name))
+    :goodbye => @drop_lost_file() else @file.map(file => Notice.left_in(file.name))
     else => none
   }
 }
 
+// Makes the season an unsaved one if its file no longer holds it, and returns the news of that.
+fn Keeper.drop_lost_file(edit self) -> Notice? {
+  if @file is some(file) and file.is_intact() { return none }
+  @file.take().map(lost => Notice.no_longer_in(lost.name))
+}
+
 fn Keeper.save(edit self, name: Str) -> Notice {
+  _ = @drop_lost_file()
   if @file is some(file) { return :already_saved(file.name) }
   if name.has('/') { return :not_saved(name) }
 

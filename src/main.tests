@@ -771,8 +771,9 @@ fn expect_the_truth_about_files(steps: [Step]) {
   process = saving_game()
   var home: Text? = "Dunes", suffered: Mishap? = none, changes = List<Change>()
   for step in steps {
-    before = main_host().edit_disk(disk => copy disk.files)
+    before = ["Dunes", "Other", "Elsewhere"].map(name => (name, read_file_bytes(name)))
     held_by = if suffered is none { home } else { none }
+    writes_to = if suffered is none | some(:made_unreadable) { home } else { none }
     match step {
       :suffer(mishap) => if held_by is some(name) {
         cause(mishap, name)
@@ -781,7 +782,7 @@ fn expect_the_truth_about_files(steps: [Step]) {
       :change => {
         is_laying = changes.size % 2 == 0
         line = if is_laying { "lay 3" } else { "lift 3" }
-        if suffered is not none | some(:made_unreadable) {
+        if writes_to != home {
           process.type_text("{line}\n")
           expect process.wait_for_exit(1s) == 1
         } else {
@@ -813,9 +814,9 @@ fn expect_the_truth_about_files(steps: [Step]) {
     }
 
     if home is some(name) and suffered is none { expect saved_changes(name) == changes }
-    for name, contents in before {
-      may_change = name == held_by and step is :change | :suffer(_)
-      expect may_change or read_file_bytes(name) == contents
+    for (name, contents) in before {
+      may_change = step is :suffer(_) or (step is :change and name == writes_to)
+      expect contents is none or may_change or read_file_bytes(name) == contents
     }
 
     if process.exit_code() is not none { return }

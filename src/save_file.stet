@@ -6,13 +6,15 @@ import system
 import ./journal { Change, Journal }
 import ./layout
 
-// `name` is as the player gave it, and `body` is what this game last left in the file.
+// `name` is as the player gave it, and `body` is what this game last left in the file. `size` is
+// that of the whole file, which may end in part of a change that a kill cut short.
 pub type SaveFile {
   pub readonly name: Text,
   path: Path,
   file: io.File,
   is_read_only: Bool = false,
   body: List<u8>,
+  size: Size,
 }
 
 // Why a file that can be read can't be resumed.
@@ -41,7 +43,9 @@ pub fn create(name: Str, written: Journal) -> SaveFile {
   io.save_new(path, layout.contents(body))
   file = io.open_to_write(path, create: false)
   file.lock(0s)
-  SaveFile { name, path, file, body }
+  made = SaveFile { name, path, file, body, size: layout.header_size + body.size }
+  made.check_unchanged()  // Another game could have resumed it before it was locked.
+  made
 }
 
 // Opens a season's file, to go on saving in it. This writes nothing.
@@ -71,7 +75,7 @@ pub fn open(name: Str) -> SaveFile {
 
   contents = file.read_all()
   body = layout.body_in(contents) else fail Unusable.not_a_season(name)
-  SaveFile { name, path, file, is_read_only, body }
+  SaveFile { name, path, file, is_read_only, body, size: contents.size }
 }
 
 pub fn SaveFile.journal(self) -> Journal? { layout.decode(@body) }
@@ -113,16 +117,33 @@ pub fn SaveFile.add(edit self, change: Change) {
   @file.write_at(0, layout.header(@body + added, :settled))
   @file.sync()
   @body.append(added)
+  @size = end + added.size
+}
+
+// Whether the file's name still leads to it, unchanged, and it can be read.
+pub fn SaveFile.is_intact(self) -> Bool {
+  claim never uses files except [files.read]
+
+  {
+    @check_unchanged()
+    _ = io.open(@path)  // A file that's open already can be read whatever its mode has become.
+  } catch _ {
+    return false
+  }
+
+  true
 }
 
 // Only other games heed the lock, so anything may have happened to the file since the last change.
 fn SaveFile.check_unchanged(self) {
   claim if succeeds {
-    any io.File.read_all(_, _) returned contents { layout.body_in(contents) == @body }
+    any io.File.read_all(_, _) returned contents { @is_held_by(contents) }
   }
 
   named = io.stat(@path) else fail @file.error(:missing)
-  if not named.is_same_file(@file.stat()) or layout.body_in(@file.read_all()) != @body {
+  if not named.is_same_file(@file.stat())
+      or named.size != @size
+      or layout.body_in(@file.read_all()) != @body {
     fail @file.error(:changed)
   }
 }

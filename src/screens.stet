@@ -99,6 +99,7 @@ pub fn show(reply: Reply, season: Game, notice: Notice? = none) -> Text {
     :refused(reason) => "{refusal(reason)}\n"
     :nothing_to_confirm => "There's nothing to say yes to.\n"
     :save(_) => about_file(notice)
+    :goodbye if notice is some(:no_longer_in(_)) => about_file(notice)
     :goodbye =>
       "You hang up your waders with {pounds(season.takings)} in the tin.\n{about_file(notice)}"
   }
@@ -112,6 +113,8 @@ fn about_file(notice: Notice?) -> Text {
     some(:name_taken(name)) => "{name} already exists. Choose another name.\n"
     some(:not_saved(name)) => "Couldn't save to {name}.\n"
     some(:left_in(name)) => "Your season is saved in {name}.\n"
+    some(:no_longer_in(name)) =>
+      "{name} no longer holds this season. Type `save NAME` to keep it, or `quit` again.\n"
   }
 }
 

@@ -40,12 +40,36 @@ game=$!
 exec 3> keys
 echo 'book FG' >&3
 await 'Booked: Drake'
+echo 'save Other' >&3
+await 'already saved in soft'
 for name in soft hard ../elsewhere/Dunes; do refuses "$name" 'in use'; done
 kill -9 "$game"
 wait "$game" || true
 exec 3>&-
 "$PROGRAM" --resume hard < /dev/null | grep -q 'Ring ring! Birch'
 [ -L soft ]
+
+# A renamed file is let go, and its season can be saved again. One that has grown huge isn't read.
+: > live
+"$PROGRAM" --seed 7 < keys > live &
+game=$!
+exec 3> keys
+printf 'save Lost\nbook G\nbook C\nnight\n' >&3
+await 'Day 2 of 28'
+mv Lost Found
+echo quit >&3
+await '^Lost no longer holds'
+"$PROGRAM" --resume Found < /dev/null > found
+echo 'save Huge' >&3
+await '^Saved in Huge'
+dd if=/dev/null of=Huge bs=1048576 seek=100000 2> /dev/null
+echo quit >&3
+await '^Huge no longer holds'
+rm Huge
+printf 'save Lost\nquit\n' >&3
+wait "$game"
+exec 3>&-
+"$PROGRAM" --resume Lost < /dev/null | cmp - found
 
 # A busy game is killed again and again. Each move that was shown is in the morning report.
 shown=0
