@@ -599,6 +599,13 @@ pub fn Game.pass_night(edit self) -> Report {
     }
   }
 
+  // The corrected survey has every site faring just as it really did.
+  claim if succeeds
+      and @survey.high_water(result.level, @duckboards) returns surveyed
+      and @fate.ground.high_water(result.level, @duckboards) returns real {
+    every site: Site { surveyed.impact(site) == real.impact(site) }
+  }
+
   // The new day's calls go by the rating, with this morning's reviews counted.
   claim if succeeds and not @is_over {
     @today == old @today + 1

@@ -323,6 +323,39 @@ test "the survey is corrected by the water that came, and not by the water that 
   expect game.pass_night().corrections.size == corrections
 }
 
+test "in any season, each night corrects what it showed to be wrong, and no more" (seed: u32) {
+  var rng = random.new(seed), game = Game.new(seed)
+  while not game.is_over {
+    // A fresh survey each day leaves more to be corrected.
+    game.survey = survey.rough_survey(game.fate.ground, edit rng)
+    game.duckboards = Set.of(List.filled_by(3, _ => Dip(rng.between(1, 12)))).keys()
+    (before, real) = (game.survey, game.fate.ground)
+    report = game.skip_to_morning()
+    surveyed = game.survey.high_water(report.level, game.duckboards)
+    happened = real.high_water(report.level, game.duckboards)
+    for offered in pitches.sites_of_width(1) + pitches.sites_of_width(2) {
+      expect surveyed.impact(offered) == happened.impact(offered)
+    }
+
+    var due = List<Correction>()
+    for square, surface in ground.surfaces {
+      (was, now) = (before.heights[square], real.heights[square])
+      has_duckboard = surface is :dip(dip) and game.duckboards.has(dip)
+      is_wrong = if happened.is_wet(square) {
+        was >= report.level
+          or (has_duckboard and (report.level - was > 40) != (report.level - now > 40))
+      } else {
+        was < report.level and grid.way_in(report.water, square) is not none
+      }
+
+      if is_wrong { due.push(Correction { square, was, now }) }
+      expect game.survey.heights[square] == if is_wrong { now } else { was }
+    }
+
+    expect report.corrections == due
+  }
+}
+
 // This season, with a gale forecast for one night, on which the sea really rises by `rise`.
 pub fn with_gale(season: Game, tonight: Night, rise: Int) -> Game {
   var windy = season
