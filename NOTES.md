@@ -28,6 +28,8 @@ None.
 18. A swap moves both parties or neither, and nobody else.
 19. A swap costs each party exactly what one move to that site would, in stars and in price.
 20. The game says that my season is saved in a file only if that file holds it at that moment.
+21. After a night's corrections, my survey, with that night's water and duckboards, has every site
+    dry, cut off or flooded just as it really was.
 
 ## Other rules
 - Water covers ground that's strictly below it, and doesn't cross corners. There's one high water a
@@ -42,7 +44,10 @@ None.
   wind is forecast for three nights, and about one forecast in six is off by a step. Beyond that,
   the prediction is the tide table alone.
 - The opening screen names the season's seed.
-- A surveyed height is up to 12 cm out, and is corrected when a night's water contradicts it.
+- A surveyed height is up to 12 cm out, and is corrected when a night's water contradicts it:
+  the water came to it and it was on the wrong side of that level, or it's a covered dip with a
+  duckboard and was on the wrong side of 40 cm deep. Each height is judged by itself, whether or not
+  the survey had the sea getting that far. Nobody needs to be in camp.
 - Every call has to be answered before the night. A party holds one site for its whole stay.
 - Each kind of party pays its own share of the list price, from 60% to 140%, as it leaves.
 - A move is cautioned like a booking, and lasts for the rest of the stay. A moved party pays the
@@ -77,7 +82,8 @@ None.
 - A file that's read-only resumes, so that it can be looked at, and counts as saved. The first change
   fails, and the game exits.
 - A saved season is played again by today's rules. A version of the game in which a seed or a command
-  gives a different season has to refuse the older saves.
+  gives a different season has to refuse the older saves. More corrections to the survey don't make
+  it a different season.
 - Resuming shows the latest morning report, the day's heading and the call, or for a finished season
   that report and the closing accounts. It never writes to the file.
 - A file that's empty, cut short, changed or added to isn't a saved season. The exception is what a

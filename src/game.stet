@@ -33,7 +33,7 @@ pub type Game {
   claim @duckboards.size <= 3
   claim every dip in @duckboards { @duckboards.count_of(dip) == 1 }
   // The survey is at most 12 cm out, as the rules page says, and the predictions are never stale.
-  claim @survey.is_within(12, @fate.ground)
+  claim @survey.is_within(12, @fate.ground) and @survey.has_same_sea(@fate.ground)
   claim @predictions == @fate.weather.predictions(@today)
   // Nobody calls about a night that has passed.
   claim parties.call_in_time(@fate.callers)
@@ -622,6 +622,22 @@ pub fn Game.pass_night(edit self) -> Report {
   level = tonight.level()
   high_water = @fate.ground.high_water(level, @duckboards)
   aftermath = night.pass(edit @register, @today, high_water)
+
+  // Those who are left are the same parties, so they still have their own names.
+  prove every name, after in @register.bookings {
+    (old @register).bookings.get(name) is some(before) and after.party == before.party
+  }
+
+  prove every _, booking in @register.bookings {
+    not @fate.has_namesake_after(@today, booking.party)
+  }
+
+  prove every name, booking in @register.bookings {
+    every other_name, other in @register.bookings {
+      other_name == name or other.party.key() != booking.party.key()
+    }
+  }
+
   report = Report {
     night: @today,
     predicted,
@@ -631,7 +647,7 @@ pub fn Game.pass_night(edit self) -> Report {
     moves: replace(edit @moves_today, []),
     sleeps: aftermath.sleeps,
     departures: aftermath.departures,
-    corrections: survey.read_tidemark(edit @survey, @fate.ground, level),
+    corrections: survey.read_tidemark(edit @survey, @fate.ground, level, @duckboards),
   }
 
   if @today == season_nights { @is_over = true } else { @today += 1 }

@@ -84,10 +84,16 @@ pub spec fn Ground.is_within(self, most: Int, other: Ground) -> Bool {
   every square in 0..square_count { -most <= @heights[square] - other.heights[square] <= most }
 }
 
+pub spec fn Ground.has_same_sea(self, other: Ground) -> Bool {
+  every square in 0..square_count {
+    if open_sea[square] { @heights[square] == other.heights[square] }
+  }
+}
+
 // Returns this ground with each dip and pitch up to `most` higher or lower.
 pub fn Ground.roughen(self, most: Int, edit rng: random.Rng) -> Ground {
   require most >= 0
-  claim result.is_within(most, self)
+  claim result.is_within(most, self) and result.has_same_sea(self)
 
   var heights = @heights
   for square, surface in surfaces {
@@ -162,7 +168,11 @@ pub spec fn Ground.has_path(
   }
 }
 
-fn Ground.is_shallow(self, square: Square, level: Int) -> Bool {
+pub fn has_duckboard(square: Square, duckboards: [Dip]) -> Bool {
+  surfaces[square] is :dip(dip) and duckboards.has(dip)
+}
+
+pub fn Ground.is_shallow(self, square: Square, level: Int) -> Bool {
   level <= @heights[square] + duckboard_height
 }
 
@@ -222,6 +232,70 @@ pub proof fn cut_off_just_when_there_is_no_path(
     (high_water.impact(site) is :cut_off)
       == (not ground.has_path(site.first, level, high_water.water, duckboards)
         or not ground.has_path(site.last, level, high_water.water, duckboards))
+  }
+}
+
+// A tide does the same to every site on two grounds if they agree about it wherever it came, and on
+// which duckboards it swamped.
+pub proof fn sites_fare_alike(one: Ground, other: Ground, level: Int, duckboards: [Dip]) {
+  require every square in 0..square_count {
+    if open_sea[square] or grid.is_beside(one.flood(level), square) {
+      is_low(one, level, square) == is_low(other, level, square)
+    }
+  }
+
+  require every square in 0..square_count {
+    if one.flood(level)[square] is not none and has_duckboard(square, duckboards) {
+      one.is_shallow(square, level) == other.is_shallow(square, level)
+    }
+  }
+
+  claim if one.high_water(level, duckboards) returns these
+      and other.high_water(level, duckboards) returns those {
+    every site: Site { these.impact(site) == those.impact(site) }
+  }
+
+  prove every square in 0..square_count {
+    (one.flood(level)[square] is none) == (other.flood(level)[square] is none)
+  } by {
+    flood_carries_over(one, other, level, square)
+    flood_carries_over(other, one, level, square)
+  }
+
+  // So a guest can step on the same squares, and has the same paths.
+  if one.high_water(level, duckboards) returns these
+      and other.high_water(level, duckboards) returns those {
+    prove every square in 0..square_count {
+      can_step_on(square, these.water, level - one.heights[square], duckboards)
+        == can_step_on(square, those.water, level - other.heights[square], duckboards)
+    }
+
+    prove every pitch: Pitch {
+      one.has_path(pitch, level, these.water, duckboards)
+        == other.has_path(pitch, level, those.water, duckboards)
+    }
+  }
+}
+
+// One ground's flood is part of another's, unless the other is high at some place on the way.
+proof fn flood_carries_over(one: Ground, other: Ground, level: Int, square: Square) {
+  require every at in 0..square_count {
+    if one.flood(level)[at] is not none
+        and (open_sea[at] or grid.is_beside(other.flood(level), at)) {
+      is_low(other, level, at)
+    }
+  }
+
+  decreases one.flood(level)[square] else 0
+  claim if one.flood(level)[square] is not none { other.flood(level)[square] is not none }
+
+  water = one.flood(level)
+  prove every from in 0..square_count {
+    if water[from] is some(earlier) and earlier < (water[square] else 0) {
+      other.flood(level)[from] is not none
+    }
+  } by {
+    flood_carries_over(one, other, level, from)
   }
 }
 

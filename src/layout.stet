@@ -5,7 +5,8 @@ import crc
 import ./journal { Change, Journal }
 
 // A journal is replayed by today's rules. So if a seed or a change comes to give a different
-// season, change this number, or old saves will resume as seasons that nobody played.
+// season, change this number, or old saves will resume as seasons that nobody played. More
+// corrections to the survey don't count, since they leave the bookings, takings and reviews alone.
 pub const signature = "The Tidal Campground, save 1\n"
 
 pub const header_size = signature.size + 13

@@ -20,8 +20,13 @@ pub spec fn came_to(water: grid.Trail, square: Square) -> Bool {
 }
 
 // Measures again each square where the water contradicts the survey. Ground that the water never
-// came near says nothing about its height.
-pub fn read_tidemark(edit survey: Ground, real: Ground, level: Int) -> List<Correction> {
+// came near says nothing about its height, and only a duckboard shows how deep the water was.
+pub fn read_tidemark(
+  edit survey: Ground,
+  real: Ground,
+  level: Int,
+  duckboards: [Dip],
+) -> List<Correction> {
   // A height is only ever changed to the right one.
   claim every square in 0..square_count {
     survey.heights[square] == (old survey).heights[square]
@@ -42,12 +47,22 @@ pub fn read_tidemark(edit survey: Ground, real: Ground, level: Int) -> List<Corr
     }
   }
 
+  // It has every site dry, cut off or flooded just as it really was.
+  claim if (old survey).has_same_sea(real)
+      and survey.high_water(level, duckboards) returns surveyed
+      and real.high_water(level, duckboards) returns happened {
+    every site: Site { surveyed.impact(site) == happened.impact(site) }
+  }
+
   water = real.flood(level)
   var corrections = List<Correction>()
   for square in 0..square_count {
     is_wet = water[square] is not none
     was_reached = is_wet or grid.way_in(water, square) is not none
-    if was_reached and is_wet != (survey.heights[square] < level) {
+    has_wrong_depth = is_wet
+      and ground.has_duckboard(square, duckboards)
+      and survey.is_shallow(square, level) != real.is_shallow(square, level)
+    if has_wrong_depth or (was_reached and is_wet != (survey.heights[square] < level)) {
       corrections.push(Correction {
         square,
         was: survey.heights[square],
@@ -58,6 +73,7 @@ pub fn read_tidemark(edit survey: Ground, real: Ground, level: Int) -> List<Corr
     }
   }
 
+  proof if survey.has_same_sea(real) { ground.sites_fare_alike(real, survey, level, duckboards) }
   corrections
 }
 

@@ -39,7 +39,7 @@ test "after a tidemark is read, the survey predicts that tide's flood" (seed: u3
   real = Ground.generate(edit rng)
   var survey = rough_survey(real, edit rng)
   before = survey
-  corrections = read_tidemark(edit survey, real, level)
+  corrections = read_tidemark(edit survey, real, level, [])
   expect survey.flood(level) == real.flood(level)
   for square in 0..square_count {
     is_corrected = corrections.any(correction => correction.square == square)
@@ -50,7 +50,7 @@ test "after a tidemark is read, the survey predicts that tide's flood" (seed: u3
 test "a tidemark says nothing of ground behind a dry sill" {
   var survey = Ground.usual()
   survey.heights[site("G").first.square] = 447
-  expect read_tidemark(edit survey, Ground.usual(), 440).is_empty()
+  expect read_tidemark(edit survey, Ground.usual(), 440, []).is_empty()
 }
 
 test "a site is safe up to the height that's given for it, and no higher" (
