@@ -199,6 +199,18 @@ test "a caution outlasts a line that isn't a command, but not one that is" with 
   })
 }
 
+test "n declines a caution, so a later yes books nothing" with scenarios {
+  with_tool(() => {
+    declined = last_reply(1, "", "book AB") + last_reply(1, "", "call")
+    expect replies(1, "", "book AB\nn\nbook CD\nyes\nbook AB\nN\ny\n")
+      == declined
+        + last_reply(1, "", "book CD")
+        + "There's nothing to say yes to.\n\n"
+        + declined
+        + "There's nothing to say yes to.\n\n"
+  })
+}
+
 test "a swap during a call moves both parties, and costs each a star" with scenarios {
   with_tool(() => {
     expect last_reply(14, "book C\nbook I\n", "swap rahman AINSLEY") == """
