@@ -258,6 +258,23 @@ test "in any season, a table offers just the sites that can be had, and marks th
   }
 }
 
+test "in any season, a caution's answers can be given by their first letters" (seed: u32) {
+  set_time_limit(120s)
+  var rng = random.new(seed), playing = Session.new(Game.new(seed))
+  while not playing.game.is_over {
+    reply = playing.handle(parse(random_line(playing.game, edit rng)))
+    if reply is not :caution(_) { continue }
+    asked = show(reply, playing.game)
+    answers = asked.words().filter_map(word => word.strip_prefix("`")?.strip_suffix("`"))
+    expect answers.size == 2
+    for answer in answers {
+      var in_full = copy playing, in_short = copy playing
+      expect in_short.handle(parse(answer[..1])) == in_full.handle(parse(answer))
+      expect in_short == in_full
+    }
+  }
+}
+
 // The lines of any caution that come before "Type `yes`", and the reply once it's been confirmed.
 fn insist(edit playing: Session, line: Str) -> (List<Text>, Reply) {
   reply = playing.handle(parse(line))
