@@ -31,7 +31,7 @@ pub fn parse(line: Str) -> Command {
     ["book" | "b", name] => :book(parse_site(name))
     ["refuse" | "r"] => :refuse
     ["yes" | "y"] => :confirm
-    ["no"] => :look(:call)
+    ["no" | "n"] => :look(:call)
     ["move", name] => :options(name)
     ["move", name, to] => :move(name, parse_site(to))
     ["swap", first, second] => :swap(first, second)

@@ -3,7 +3,7 @@ import ./fixtures { site }
 test "case and spacing don't matter" {
   expect parse(each("book fg", "  BOOK\tFg ", "b FG")) == :book(site("FG"))
   expect parse("Move Ito k") == :move("ito", site("K"))
-  expect parse(each("", "  ", "call", "no")) == :look(:call)
+  expect parse(each("", "  ", "call", "no", "n")) == :look(:call)
 }
 
 test "every page can be asked for by its name" {
@@ -19,7 +19,7 @@ test "dips run from 1 to 12" {
 test "a line that isn't quite a command is a mistake" {
   expect parse(each("book", "book A B", "move", "cancel", "lift 1 2")) fails :usage(_)
   expect parse(each("book CD", "move Ito Z")) fails :no_such_site
-  expect parse(each("n", "night 2", "map map", "é")) fails :unknown
+  expect parse(each("n n", "night 2", "map map", "é")) fails :unknown
 }
 
 test "the short commands mean the same as the long ones" {
