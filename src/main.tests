@@ -539,6 +539,23 @@ test "a name that looks like an option resumes as save says" with scenarios {
   })
 }
 
+test "the hint quotes a name that isn't plain, and nothing else does" with scenarios {
+  with_tool(() => {
+    (name, word) = each(
+      ("Dunes(2)", "'Dunes(2)'"),
+      ("Tom's", `'Tom'\''s'`),
+      (`"Dunes"`, `'"Dunes"'`),
+      ("a+b", "'a+b'"),
+      ("Dünen", "'Dünen'"),
+      ("My-season_2.txt", "My-season_2.txt"),
+    )
+
+    expect replies(1, "", "save {name}\nquit\n")
+      == "Saved in {name}. Go on another day with `--resume {word}`.\n\n"
+        + "{goodbye}Your season is saved in {name}.\n\n"
+  })
+}
+
 fn expect_no_resume(file: Str, reason: Str) {
   before = read_file_bytes(file)
   result = run_command("--resume {file}", input: "refuse\n")
