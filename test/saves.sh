@@ -33,6 +33,22 @@ echo 'save broken' | "$PROGRAM" | grep -q 'broken already exists'
 [ ! -e nowhere ]
 for other in keys /dev/zero; do refuses "$other" "isn't a saved season"; done
 
+# Whatever character a name has, and wherever, a real shell can follow the hint.
+mkdir names
+(
+  cd names
+  for code in $(seq 33 46) $(seq 48 126); do
+    character=$(printf "\\$(printf %o "$code")")
+    for name in "${character}a" "b${character}${character}c${character}"; do
+      printf 'save %s\n' "$name" | "$PROGRAM" --seed "$code" > ../out
+      hint=$(sed -n 's/.* Go on another day with `\(.*\)`\.$/\1/p' ../out)
+      sh -c "\"\$0\" $hint" "$PROGRAM" < /dev/null | grep -q "(season $code)" \
+        || { printf 'This hint failed: %s\n' "$hint"; exit 1; }
+      rm "./$name"
+    done
+  done
+)
+
 # A season is in use by any of its names, until its game is killed.
 : > live
 "$PROGRAM" --resume soft < keys > live &
