@@ -71,6 +71,8 @@ None.
   brings up to five calls, and on average half a call fewer than the rating has stars.
 - `save NAME` answers with the first that applies: the season is already saved, the name has a
   slash, the name is taken (even by a folder or a broken link), the file can't be written, or saved.
+- After `--resume` in `save`'s hint, a name with anything but ASCII letters, digits, `.`, `_` and `-`
+  is in single quotes, with each `'` written as `'\''`. Everywhere else it's as it was typed.
 - If `save` makes its file but then can't sync or lock it, the reply is `Couldn't save`, and the
   file may stay, holding the season as it was then.
 - Only a change to the season writes to its file. If the file has been removed, renamed, replaced or

@@ -108,7 +108,8 @@ pub fn show(reply: Reply, season: Game, notice: Notice? = none) -> Text {
 fn about_file(notice: Notice?) -> Text {
   match notice {
     none => ""
-    some(:saved(name)) => "Saved in {name}. Go on another day with `--resume {name}`.\n"
+    some(:saved(name)) =>
+      "Saved in {name}. Go on another day with `--resume {wording.shell_word(name)}`.\n"
     some(:already_saved(name)) => "This season is already saved in {name}.\n"
     some(:name_taken(name)) => "{name} already exists. Choose another name.\n"
     some(:not_saved(name)) => "Couldn't save to {name}.\n"

@@ -24,6 +24,12 @@ pub fn prediction(predicted: Prediction) -> Text {
   "tide {meters(predicted.tide)} m, {wind.title}, so about {meters(predicted.level())} m"
 }
 
+// A file's name as it's typed to a shell. `shlex.quote` would leave one such as a+b bare.
+pub fn shell_word(name: Str) -> Text {
+  is_plain = name.bytes.all(byte => byte is 'a'..='z' | 'A'..='Z' | '0'..='9' | '.' | '_' | '-')
+  if is_plain { name } else { "'" + name.replace("'", `'\''`) + "'" }
+}
+
 // Joins lines into a screen, without the padding that a table leaves at their ends.
 pub fn screen(lines: [Text]) -> Text {
   claim every line in lines { result.contains(line.trim_end()) }
