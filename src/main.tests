@@ -985,3 +985,18 @@ test "an intact read-only file still counts as saved" with scenarios {
     expect resumed("Dunes", "save Other\nquit\n").ends_with(expected)
   })
 }
+
+const left_behind = "Couldn't save to Z.\nZ was left behind, and won't be kept up to date.\n\n"
+
+test "a save that can't lock its file says that it left it behind" with scenarios {
+  with_tool(() => {
+    main_host().edit_disk(disk => { disk.has_flock = false })
+    output = transcript(1, "save Z\nbook FG\nsave Z\nquit\n")
+    expect output
+      == transcript(1, "")
+        + left_behind
+        + last_reply(1, "", "book FG")
+        + "Z already exists. Choose another name.\n\n{goodbye}\n"
+    expect saved_changes("Z").is_empty()
+  })
+}
