@@ -3,6 +3,7 @@ import codec
 import file_details
 import io
 import random
+import sim
 import tasks
 import server/scenarios {
   CommandResult, HostProcess, becomes_true, main_host, read_file, read_file_bytes, remove_file,
@@ -998,5 +999,51 @@ test "a save that can't lock its file says that it left it behind" with scenario
         + last_reply(1, "", "book FG")
         + "Z already exists. Choose another name.\n\n{goodbye}\n"
     expect saved_changes("Z").is_empty()
+  })
+}
+
+test "whichever call on the disk fails, save says whether it left a file" with scenarios {
+  with_tool(() => {
+    opening = transcript(1, "")
+    passing = each(0..=60)
+    main_host().edit_disk(disk => { disk.failing_calls = [passing] })
+    reply = transcript(1, "save Z\n").trim_prefix(opening)
+    unused = main_host().edit_disk(disk => replace(edit disk.failing_calls, []))
+    if passing == 60 { expect not unused.is_empty() }  // So no call was left out.
+
+    if read_file_bytes("Z") is none {
+      expect reply == "Couldn't save to Z.\n\n"
+    } else {
+      expect reply == saved_in("Z") or (unused.is_empty() and reply == left_behind)
+      expect saved_changes("Z").is_empty()
+    }
+  })
+}
+
+test "a file that's lost as soon as it's made is only left behind if it's there" with scenarios {
+  with_tool(() => {
+    mishap = each(Mishap.removed, :replaced_by_folder, :overwritten, :added_to, :made_unreadable)
+    for operation in 1..=60 {
+      (output, was_made) = sim.pause_at_file_operation(
+        operation,
+        1m,
+        () => transcript(1, "save Z\n"),
+        _ => {
+          is_there = read_file_bytes("Z") is not none
+          if is_there { cause(mishap, "Z") }
+          is_there
+        },
+      )
+
+      if was_made == true {
+        is_left = mishap is :added_to | :made_unreadable
+        expect output.ends_with(if is_left { left_behind } else { "Couldn't save to Z.\n\n" })
+        return
+      }
+
+      remove_file("Z")
+    }
+
+    panic("the file was never made")
   })
 }
