@@ -73,8 +73,9 @@ None.
   slash, the name is taken (even by a folder or a broken link), the file can't be written, or saved.
 - After `--resume` in `save`'s hint, a name with anything but ASCII letters, digits, `.`, `_` and `-`
   is in single quotes, with each `'` written as `'\''`. Everywhere else it's as it was typed.
-- If `save` makes its file but then can't sync or lock it, the reply is `Couldn't save`, and the
-  file may stay, holding the season as it was then.
+- If `save` makes its file but then can't sync, open, lock or read it back, the reply is `Couldn't
+  save`. The file stays, holding the season as it was then, and a second line says that it was left
+  behind. There's no such line if the file is found to be gone, or to hold something else.
 - Only a change to the season writes to its file. If the file has been removed, renamed, replaced or
   edited since the game last wrote it, that change fails and the game exits.
 - If `quit` or `save NAME` finds the file in that state, or can't read it, the season becomes an

@@ -1,7 +1,7 @@
 // Keeps the journal of the season that's being played, in its file once it has one.
 import io
 import ./journal { Journal, Progress }
-import ./save_file { SaveFile, Unusable }
+import ./save_file { LeftBehind, SaveFile, Unusable }
 import ./session { Reply }
 
 // What the player is to be told about a file.
@@ -10,6 +10,7 @@ pub type Notice =
   | already_saved(name: Text)
   | name_taken(name: Text)
   | not_saved(name: Text)
+  | left_behind(name: Text)
   | left_in(name: Text)
   | no_longer_in(name: Text)
 
@@ -82,7 +83,11 @@ fn Keeper.save(edit self, name: Str) -> Notice {
   if name.has('/') { return :not_saved(name) }
 
   @file = save_file.create(name, @written) catch e {
-    return if e.reason is :exists { :name_taken(name) } else { :not_saved(name) }
+    return match e {
+      LeftBehind(_) => :left_behind(name)
+      io.Error(error) if error.reason is :exists => :name_taken(name)
+      io.Error(_) => :not_saved(name)
+    }
   }
 
   :saved(name)

@@ -29,6 +29,9 @@ pub Unusable is Shown {
   }
 }
 
+// A new file was made and is still there, but it can't be kept up to date.
+pub type LeftBehind {}
+
 // Makes a new file in the current folder. Fails with `exists` if the name is taken.
 pub fn create(name: Str, written: Journal) -> SaveFile {
   // Nothing that's there is replaced or written to.
@@ -40,12 +43,34 @@ pub fn create(name: Str, written: Journal) -> SaveFile {
   if name is "." | ".." or io.exists(path) { fail io.error(path, :exists) }
 
   body = layout.encode(written)
-  io.save_new(path, layout.contents(body))
+  io.save_new(path, layout.contents(body)) catch e {
+    // The file already has its name if it's only the folder that couldn't be synced.
+    if e.reason is not :exists and is_there(path, body) == true { fail LeftBehind {} }
+    fail e
+  }
+
+  take_up(name, path, body) catch e {
+    if is_there(path, body) != false { fail LeftBehind {} }
+    fail e
+  }
+}
+
+// Opens and locks the file that has just been made with this body.
+fn take_up(name: Str, path: Path, body: [u8]) -> SaveFile {
   file = io.open_to_write(path, create: false)
   file.lock(0s)
   made = SaveFile { name, path, file, body, size: layout.header_size + body.size }
   made.check_unchanged()  // Another game could have resumed it before it was locked.
   made
+}
+
+// Whether a name that was free now has the file that was made with this body, which may have been
+// added to. A file that can't be read is taken to be it. Returns none if the disk won't say.
+fn is_there(path: Path, body: [u8]) -> Bool? {
+  found = io.stat(path) catch _ { return none }
+  if found?.kind is not some(:file) { return false }
+  start = io.open(path).read_exact(layout.header_size, body.size) catch _ { return true }
+  start == body
 }
 
 // Opens a season's file, to go on saving in it. This writes nothing.

@@ -113,6 +113,8 @@ fn about_file(notice: Notice?) -> Text {
     some(:already_saved(name)) => "This season is already saved in {name}.\n"
     some(:name_taken(name)) => "{name} already exists. Choose another name.\n"
     some(:not_saved(name)) => "Couldn't save to {name}.\n"
+    some(:left_behind(name)) =>
+      "Couldn't save to {name}.\n{name} was left behind, and won't be kept up to date.\n"
     some(:left_in(name)) => "Your season is saved in {name}.\n"
     some(:no_longer_in(name)) =>
       "{name} no longer holds this season. Type `save NAME` to keep it, or `quit` again.\n"
