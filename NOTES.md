@@ -34,7 +34,8 @@ None.
 ## Other rules
 - Water covers ground that's strictly below it, and doesn't cross corners. There's one high water a
   night.
-- Without duckboards, a pitch's path is cut at a lower tide than floods the pitch.
+- Without duckboards, a pitch's path is cut at a lower tide than floods the pitch. That's a rule of
+  the real ground, so a rough survey may show both at one height.
 - Guests walk only on paths. A duckboard bridges one dip in up to 40 cm of water, and holds no water
   back. Laying and lifting are free, and predictions assume that duckboards stay where they are.
 - A cut path shows `cut` if three duckboards could reach every pitch of the site, and otherwise
