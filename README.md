@@ -21,9 +21,10 @@ Parties call one at a time. Each call shows the free sites, with a prediction fo
       FG Hollow    £240   dry   dry   dry   dry    4.96  their wish
 
 Answer with `book FG` or `refuse`. If flooding or a cut path is predicted, the game lists those
-nights and waits for a `yes`. When the calls are done, `night` lets the tide in, and the wind has its
-say. Before that you can `lay 3` a duckboard, `move Drake DE` or look at the `map` and the `tides`.
-`help` lists the commands, and `rules` says what guests will and won't forgive.
+nights and waits for a `yes` or a `no` (`y` or `n` will do). When the calls are done, `night` lets the
+tide in, and the wind has its say. Before that you can `lay 3` a duckboard, `move Drake DE` or look at
+the `map` and the `tides`. `help` lists the commands, and `rules` says what guests will and won't
+forgive.
 
 `swap Rahman Ainsley` gives two parties each other's sites, for the rest of their own stays, with no
 need for a third site. It counts as one move for each. If trouble is predicted for either, there's
@@ -35,6 +36,10 @@ someone else has one of the sites on a night that it's needed.
 no slash, and a name that's taken is refused. From then on the season saves itself: each change is
 in the file before you see its reply, so you can `quit` or close the terminal at any time. If a
 change can't be saved, the game says why and exits with 1.
+
+`quit` and `save NAME` check the file first. If it has been removed, renamed, replaced or edited, or
+can't be read, the season becomes an unsaved one. `quit` tells you so, and doesn't end the game that
+time, and `save NAME` keeps the whole season in a new file.
 
 `--resume FILE` takes any path, and goes on saving there. It shows the latest morning report, the
 day's heading and the call, or for a finished season the report and the closing accounts. Everything
@@ -60,6 +65,8 @@ a crash. `stet prove --list-claims` gives their exact words.
   can reach any way of laying three, and the prediction is then the one that `cut` counted on.
 - The survey is never more than 12 cm out, and a correction always gives the true height, of ground
   that the night's water reached.
+- After a night's corrections, the survey, with that night's water and duckboards, has every site
+  dry, cut off or flooded just as it really was.
 - A morning report is made from a list of everyone who was in camp. Printing it is only tested.
 
 **Bookings**
@@ -114,6 +121,10 @@ a crash. `stet prove --list-claims` gives their exact words.
 - Before it writes a change, the game checks that the file it has open still holds what it left
   there. It never writes over the earlier changes. That a change fails if the file has been removed,
   or another has taken its name, is only tested.
+- `save` and `quit` only call a season saved after reading a file, during that command, and finding
+  just the changes that the game left there. A season only becomes unsaved when their check of its
+  file fails. It's only tested that your file's name still leads to the one that was read, that an
+  intact file passes, and that the right words are printed.
 - `save` only ever makes a new file. Opening a file to resume it writes nothing, and a season that
   isn't saved writes nothing until you type `save`.
 - The check for damage accepts a whole file, and one with a half-written change at its end. It
@@ -129,7 +140,9 @@ moves made alone. Simulated wardens check that care usually pays the lease, whil
 seldom do.
 
 For saving: that a changed byte is noticed, that a season in use is refused, and the replies to
-`save`. Random seasons are stopped and resumed, and compared with ones where `call` was typed.
+`save` and `quit`, including whether a failed `save` left its file behind. Random seasons are stopped
+and resumed, and compared with ones where `call` was typed. Files are removed, replaced and damaged
+at random during play, and a real shell follows the `--resume` hint for names with odd characters.
 Simulations kill the game, cut the power, fail the disk and run rival games, and test/saves.sh kills
 the built game as it saves.
 
