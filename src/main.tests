@@ -12,18 +12,11 @@ import server/scenarios {
 import ./fixtures { site }
 import ./journal { Change, Journal }
 import ./layout
-import ./screens { random_line }
-
-fn with_tool(scene: fn()) { scenarios.run(main, autostart: false, scene) }
-
-fn transcript(seed: Int, input: Str) -> Text {
-  result = run_command("--seed {seed}", input: input)
-  expect result.exit_code == 0 and result.stderr == ""
-  result.stdout
+import ./scenes/harness {
+  already_saved_in, ask, goodbye, idle_day, name_taken, not_saved_in, nothing_to_confirm, replies,
+  resumed, saved_changes, saved_in, saving_game, transcript, with_tool,
 }
-
-// No day has more than five calls.
-const idle_day = "refuse\n".repeat(5) + "night\n"
+import ./screens { random_line }
 
 test "a season ends by itself after its last night" with scenarios {
   with_tool(() => {
@@ -35,8 +28,7 @@ test "a season ends by itself after its last night" with scenarios {
 
 test "quit and the end of the input both stop the game" with scenarios {
   with_tool(() => {
-    expect transcript(1, "quit\nmap\n")
-      == transcript(1, "") + "You hang up your waders with £0 in the tin.\n\n"
+    expect transcript(1, "quit\nmap\n") == transcript(1, "") + goodbye()
   })
 }
 
@@ -65,11 +57,6 @@ test "a bad seed is refused" with scenarios {
   })
 }
 
-// What the game prints in reply to the last line of this input.
-fn last_reply(seed: Int, earlier: Str, line: Str) -> Text {
-  transcript(seed, "{earlier}{line}\n").trim_prefix(transcript(seed, earlier))
-}
-
 test "a path that needs four duckboards is deep, before and after three are laid" with scenarios {
   with_tool(() => {
     expect transcript(5119, "").ends_with("""
@@ -87,14 +74,14 @@ test "a path that needs four duckboards is deep, before and after three are laid
 
       """)
 
-    expect last_reply(5119, "lay 4\nlay 6\nlay 7\n", "call")
+    expect replies(5119, "lay 4\nlay 6\nlay 7\n", "call")
       .contains("DE Point     £510   dry   dry   dry   dry   dry  deep    5.20")
   })
 }
 
 test "a path that needs exactly three duckboards is cut, wherever they lie now" with scenarios {
   with_tool(() => {
-    expect last_reply(3031, each("", "lay 1\nlay 2\nlay 3\n"), "call").contains("""
+    expect replies(3031, each("", "lay 1\nlay 2\nlay 3\n"), "call").contains("""
         D  Point     £192   dry   dry   dry   cut   cut   cut    5.26  their wish
         E  Point     £216   dry   dry   dry   cut   cut  deep    5.23  their wish
       """)
@@ -103,7 +90,7 @@ test "a path that needs exactly three duckboards is cut, wherever they lie now" 
 
 test "the table for a move counts the duckboards too" with scenarios {
   with_tool(() => {
-    expect last_reply(3031, "book I\n", "move Farah").contains("""
+    expect replies(3031, "book I\n", "move Farah").contains("""
         D  Point      £72   dry   dry   dry   cut   cut   cut    5.26  their wish
         E  Point      £72   dry   dry   dry   cut   cut  deep    5.23  their wish
       """)
@@ -113,7 +100,7 @@ test "the table for a move counts the duckboards too" with scenarios {
 test "a deep night is cautioned like a cut one, and can still be booked" with scenarios {
   with_tool(() => {
     expect transcript(1676, "").contains("DE Point     £255   dry   dry   dry   cut  deep    5.10")
-    expect last_reply(1676, "", "book DE") == """
+    expect replies(1676, "", "book DE") == """
       Wait! There's trouble predicted for Novak:
         night 5: DE is cut off, with the water at 4.49 m
         night 6: DE is cut off, with the water at 4.65 m
@@ -122,7 +109,7 @@ test "a deep night is cautioned like a cut one, and can still be booked" with sc
 
       """
 
-    expect last_reply(1676, "book DE\n", "yes")
+    expect replies(1676, "book DE\n", "yes")
       .starts_with("Booked: Novak has DE for nights 2-6, at £255.")
   })
 }
@@ -176,7 +163,7 @@ test "a duckboard that the sea didn't reach corrects nothing" with scenarios {
 
 test "the rules say what each mark in the table means" with scenarios {
   with_tool(() => {
-    expect last_reply(1, "", "rules").lines()[1..5] == [
+    expect replies(1, "", "rules").lines()[1..5] == [
       "  dry     all's well",
       "  cut     the path is under water, but your three duckboards could bridge it",
       "  deep    the water is too deep or too wide for your three duckboards",
@@ -194,27 +181,23 @@ test "a caution outlasts a line that isn't a command, but not one that is" with 
       ("lay 13", "The dips are numbered"),
     )
 
-    expect last_reply(1676, "book DE\n", line).starts_with(answer)
-    expect last_reply(1676, "book DE\n{line}\n", "yes").starts_with("Booked: Novak has DE")
-    expect last_reply(1676, "book DE\n?\n", "yes") == "There's nothing to say yes to.\n\n"
+    expect replies(1676, "book DE\n", line).starts_with(answer)
+    expect replies(1676, "book DE\n{line}\n", "yes").starts_with("Booked: Novak has DE")
+    expect replies(1676, "book DE\n?\n", "yes") == nothing_to_confirm
   })
 }
 
 test "n declines a caution, so a later yes books nothing" with scenarios {
   with_tool(() => {
-    declined = last_reply(1, "", "book AB") + last_reply(1, "", "call")
+    declined = replies(1, "", "book AB") + replies(1, "", "call")
     expect replies(1, "", "book AB\nn\nbook CD\nyes\nbook AB\nN\ny\n")
-      == declined
-        + last_reply(1, "", "book CD")
-        + "There's nothing to say yes to.\n\n"
-        + declined
-        + "There's nothing to say yes to.\n\n"
+      == declined + replies(1, "", "book CD") + nothing_to_confirm + declined + nothing_to_confirm
   })
 }
 
 test "a swap during a call moves both parties, and costs each a star" with scenarios {
   with_tool(() => {
-    expect last_reply(14, "book C\nbook I\n", "swap rahman AINSLEY") == """
+    expect replies(14, "book C\nbook I\n", "swap rahman AINSLEY") == """
       Rahman moves to C.
       Ainsley moves to I.
       Price is still on the line. Type `call` to see the sites again.
@@ -283,8 +266,8 @@ test "a swap has one caution for both parties, which is withdrawn like any other
 
     expect replies(16, earlier, "swap Diallo Irwin\nno\nyes\nswap Diallo Irwin\nswap Diallo\nyes\n")
       == caution
-        + last_reply(16, earlier, "call")
-        + "There's nothing to say yes to.\n\n"
+        + replies(16, earlier, "call")
+        + nothing_to_confirm
         + caution
         + "Type swap NAME NAME.\n\n"
         + "Diallo moves to FG.\nIrwin moves to AB.\n"
@@ -327,8 +310,8 @@ test "a swap is refused in the words that move would use" with scenarios {
     )
 
     earlier = "book FG\nbook C\n"
-    expect replies(1, earlier, "{line}\nnight\n") == "{answer}\n\n{last_reply(1, earlier, "night")}"
-    expect last_reply(9, "book C\nbook C\n", "swap Jones Mackay") == "Jones already has C.\n\n"
+    expect replies(1, earlier, "{line}\nnight\n") == "{answer}\n\n{replies(1, earlier, "night")}"
+    expect replies(9, "book C\nbook C\n", "swap Jones Mackay") == "Jones already has C.\n\n"
   })
 }
 
@@ -343,18 +326,18 @@ test "save refuses a name that's taken or has a slash, and withdraws a caution" 
         + "book AB\nsave\nsave two words\nyes\nquit\n",
     )
 
-    caution = last_reply(1, "", "book AB")
+    caution = replies(1, "", "book AB")
     expect output
       == transcript(1, "")
-        + "notes.txt already exists. Choose another name.\n\n"
-        + "Couldn't save to camp/one.\n\n"
+        + name_taken("notes.txt")
+        + not_saved_in("camp/one")
         + caution
-        + "Saved in Fresh. Go on another day with `--resume Fresh`.\n\n"
-        + "There's nothing to say yes to.\n\n"
+        + saved_in("Fresh")
+        + nothing_to_confirm
         + caution
         + "Type save NAME.\n\nType save NAME.\n\n"
-        + last_reply(1, "book AB\n", "yes")
-        + "You hang up your waders with £0 in the tin.\nYour season is saved in Fresh.\n\n"
+        + replies(1, "book AB\n", "yes")
+        + goodbye("Fresh")
     expect read_file("notes.txt") == "Buy more pegs.\n"
   })
 }
@@ -363,15 +346,15 @@ test "a folder's name is taken, but a slash comes first" with scenarios {
   with_tool(() => {
     write_file("camp/one", "")
     taken = each("camp", ".", "..")
-    expect last_reply(1, "", "save {taken}") == "{taken} already exists. Choose another name.\n\n"
-    expect last_reply(1, "", "save camp/one") == "Couldn't save to camp/one.\n\n"
+    expect replies(1, "", "save {taken}") == name_taken(taken)
+    expect replies(1, "", "save camp/one") == not_saved_in("camp/one")
   })
 }
 
 test "a season is only saved once, whatever the second name" with scenarios {
   with_tool(() => {
     expect transcript(1, "save Dunes\nsave {each("Dunes", "Other", "a/b")}\n")
-      .ends_with("This season is already saved in Dunes.\n\n")
+      .ends_with(already_saved_in("Dunes"))
     expect files_on_disk() == ["Dunes"]
   })
 }
@@ -388,18 +371,10 @@ test "if the file can't be made, play goes on unsaved" with scenarios {
     set_disk_fault(:full)
     expect transcript(1, "save Dunes\nbook FG\nquit\n")
       == transcript(1, "")
-        + "Couldn't save to Dunes.\n\n"
+        + not_saved_in("Dunes")
         + transcript(1, "book FG\nquit\n").trim_prefix(transcript(1, ""))
     expect files_on_disk().is_empty()
   })
-}
-
-// A game that has saved its season in Dunes, and is waiting for a command.
-fn saving_game() -> HostProcess {
-  process = start_command("--seed 1")
-  process.type_text("save Dunes\n")
-  expect becomes_true(1s, () => process.stdout().contains("Saved in Dunes."))
-  process
 }
 
 test "a change that can't be saved ends the game without its reply" with scenarios {
@@ -436,19 +411,8 @@ test "a save that has been removed isn't taken for saved" with scenarios {
   })
 }
 
-fn resumed(file: Str, input: Str) -> Text {
-  result = run_command("--resume {file}", input: input)
-  expect result.exit_code == 0 and result.stderr == ""
-  result.stdout
-}
-
-// What a season that was never saved prints in reply to the later lines.
-fn replies(seed: Int, earlier: Str, later: Str) -> Text {
-  transcript(seed, "{earlier}{later}").trim_prefix(transcript(seed, earlier))
-}
-
 // `call`'s screen, without the empty line that follows a reply.
-fn call_after(earlier: Str) -> Text { last_reply(1, earlier, "call").trim_suffix("\n") }
+fn call_after(earlier: Str) -> Text { replies(1, earlier, "call").trim_suffix("\n") }
 
 fn second_morning(standing: Str) -> Text {
   """
@@ -470,18 +434,16 @@ test "a season goes on over three sittings, with all but its caution" with scena
   with_tool(() => {
     first = "book D\nlay 3\nnight\nbook A\n"
     expect transcript(1, "book FG\nsave Dunes\n{first}")
-      == transcript(1, "book FG\n")
-        + "Saved in Dunes. Go on another day with `--resume Dunes`.\n\n"
-        + replies(1, "book FG\n", first)
+      == transcript(1, "book FG\n") + saved_in("Dunes") + replies(1, "book FG\n", first)
 
     second = "book C\nyes\nmove Drake DE\nmove Drake IJ\ncancel Birch\n"
     expect resumed("Dunes", "yes\n{second}save Other\nquit\n")
       == second_morning("£0 of £5,000 | 3.0 stars")
         + call_after("book FG\n{first}")
-        + "There's nothing to say yes to.\n\n"
+        + nothing_to_confirm
         + replies(1, "book FG\n{first}call\n", second)
-        + "This season is already saved in Dunes.\n\n"
-        + "You hang up your waders with £56 in the tin.\nYour season is saved in Dunes.\n\n"
+        + already_saved_in("Dunes")
+        + goodbye("Dunes", takings: 56)
 
     third = "refuse\nrefuse\nlay 3\nnight\nreviews\n"
     expect resumed("./Dunes", "{third}quit\n")
@@ -535,8 +497,8 @@ test "a finished season shows its last report and its accounts, and ends" with s
 test "a name that looks like an option resumes as save says" with scenarios {
   with_tool(() => {
     name = each("-x", "-", "--seed")
-    expect last_reply(1, "", "save {name}").contains("`--resume {name}`")
-    expect resumed(name, "quit\n").ends_with("Your season is saved in {name}.\n\n")
+    expect replies(1, "", "save {name}").contains("`--resume {name}`")
+    expect resumed(name, "quit\n").ends_with(goodbye(name))
   })
 }
 
@@ -552,8 +514,7 @@ test "the hint quotes a name that isn't plain, and nothing else does" with scena
     )
 
     expect replies(1, "", "save {name}\nquit\n")
-      == "Saved in {name}. Go on another day with `--resume {word}`.\n\n"
-        + "{goodbye}Your season is saved in {name}.\n\n"
+      == "Saved in {name}. Go on another day with `--resume {word}`.\n\n" + goodbye(name)
   })
 }
 
@@ -639,12 +600,6 @@ test "wherever a season stops and resumes, it goes on as if call was typed" (see
   })
 }
 
-fn saved_changes(name: Str = "Dunes") -> List<Change> {
-  file = read_file_bytes(name) else panic("it's saved")
-  body = layout.body_in(file) else panic("the file isn't whole")
-  layout.decode(body)?.changes else panic("the body isn't a journal")
-}
-
 test "a swap is saved as one change, and resumes" with scenarios {
   with_tool(() => {
     _ = transcript(7, "book G\nbook C\nsave Dunes\nswap Blythe Wade\nquit\n")
@@ -677,8 +632,8 @@ test "whatever fails, the file has all of a swap or none of it" with scenarios {
     _ = transcript(7, "{earlier}save Dunes\n")
     shown = simulate(() => run_command("--resume Dunes", input: "swap Blythe Wade\n")).stdout
     output = resumed("Dunes", "night\n")
-    expect output.ends_with(last_reply(7, "{earlier}swap Blythe Wade\n", "night"))
-      or (not shown.contains("moves to") and output.ends_with(last_reply(7, earlier, "night")))
+    expect output.ends_with(replies(7, "{earlier}swap Blythe Wade\n", "night"))
+      or (not shown.contains("moves to") and output.ends_with(replies(7, earlier, "night")))
   })
 }
 
@@ -803,28 +758,12 @@ test "a duckboard's correction is shown again on resuming" with scenarios {
     ]
 
     expect output.contains("B Strand     £45           4.58          4.62\n")
-    expect output.ends_with(
-      "This season is already saved in Tom's.\n\n{goodbye}Your season is saved in Tom's.\n\n"
-    )
+    expect output.ends_with(already_saved_in("Tom's") + goodbye("Tom's"))
   })
 }
 
-// Types a line to a game that's waiting for one, and returns its reply.
-fn ask(process: HostProcess, line: Str) -> Text {
-  before = process.stdout()
-  process.type_text("{line}\n")
-  expect becomes_true(1s, () => process.stdout() != before)
-  process.stdout().trim_prefix(before)
-}
-
-const goodbye = "You hang up your waders with £0 in the tin.\n"
-
 fn no_longer_in(name: Str) -> Text {
   "{name} no longer holds this season. Type `save NAME` to keep it, or `quit` again.\n\n"
-}
-
-fn saved_in(name: Str) -> Text {
-  "Saved in {name}. Go on another day with `--resume {name}`.\n\n"
 }
 
 test "quit stops once to say that the file is gone, or is an older copy" with scenarios {
@@ -834,7 +773,7 @@ test "quit stops once to say that the file is gone, or is an older copy" with sc
     for line in ["book FG", "refuse", "night"] { _ = ask(process, line) }
     if older is some(contents) { write_file("Dunes", contents) } else { remove_file("Dunes") }
     expect ask(process, "quit") == no_longer_in("Dunes")
-    expect ask(process, "quit") == "{goodbye}\n"
+    expect ask(process, "quit") == goodbye()
     expect process.wait_for_exit(1s) == 0 and read_file_bytes("Dunes") == older
   })
 }
@@ -847,9 +786,9 @@ test "save rescues the whole of a season whose file is gone, by any free name" w
     name = each("Other", "Dunes")
     expect ask(process, "save {name}") == saved_in(name)
     _ = ask(process, "lay 3")
-    expect ask(process, "quit") == "{goodbye}Your season is saved in {name}.\n\n"
+    expect ask(process, "quit") == goodbye(name)
     expect process.wait_for_exit(1s) == 0
-    expect resumed(name, "map\n").ends_with(last_reply(1, "book FG\nlay 3\n", "map"))
+    expect resumed(name, "map\n").ends_with(replies(1, "book FG\nlay 3\n", "map"))
   })
 }
 
@@ -915,9 +854,9 @@ fn expect_the_truth_about_files(steps: [Step]) {
         reply = ask(process, "save {name}")
         (home, suffered) = (held_by, none)
         if held_by is some(holder) {
-          expect reply == "This season is already saved in {holder}.\n\n"
+          expect reply == already_saved_in(holder)
         } else if is_taken {
-          expect reply == "{name} already exists. Choose another name.\n\n"
+          expect reply == name_taken(name)
         } else {
           expect reply == saved_in(name)
           home = name
@@ -927,8 +866,7 @@ fn expect_the_truth_about_files(steps: [Step]) {
         expect ask(process, "quit") == no_longer_in(name) and process.wait_for_exit(1s) is none
         (home, suffered) = (none, none)
       } else {
-        assurance = home.map(name => "Your season is saved in {name}.\n") else ""
-        expect ask(process, "quit") == "{goodbye}{assurance}\n" and process.wait_for_exit(1s) == 0
+        expect ask(process, "quit") == goodbye(home) and process.wait_for_exit(1s) == 0
       }
     }
 
@@ -969,7 +907,7 @@ test "what's added to a file is noticed even if a kill had left it mid-change" w
     write_file("Dunes", layout.header(body, :adding) + body + [0xc1])
     process = start_command("--resume Dunes")
     expect becomes_true(1s, () => process.stdout().contains("Welcome back."))
-    expect ask(process, "save Other") == "This season is already saved in Dunes.\n\n"
+    expect ask(process, "save Other") == already_saved_in("Dunes")
     cause(:added_to, "Dunes")
     expect ask(process, "quit") == no_longer_in("Dunes")
   })
@@ -979,8 +917,7 @@ test "an intact read-only file still counts as saved" with scenarios {
   with_tool(() => {
     process = saving_game()
     file_details.chmod("Dunes", 0o444)
-    expected =
-      "This season is already saved in Dunes.\n\n{goodbye}Your season is saved in Dunes.\n\n"
+    expected = already_saved_in("Dunes") + goodbye("Dunes")
     expect ask(process, "save Other") + ask(process, "quit") == expected
     expect process.wait_for_exit(1s) == 0
     expect resumed("Dunes", "save Other\nquit\n").ends_with(expected)
@@ -994,10 +931,7 @@ test "a save that can't lock its file says that it left it behind" with scenario
     main_host().edit_disk(disk => { disk.has_flock = false })
     output = transcript(1, "save Z\nbook FG\nsave Z\nquit\n")
     expect output
-      == transcript(1, "")
-        + left_behind
-        + last_reply(1, "", "book FG")
-        + "Z already exists. Choose another name.\n\n{goodbye}\n"
+      == transcript(1, "") + left_behind + replies(1, "", "book FG") + name_taken("Z") + goodbye()
     expect saved_changes("Z").is_empty()
   })
 }
@@ -1012,7 +946,7 @@ test "whichever call on the disk fails, save says whether it left a file" with s
     if passing == 60 { expect not unused.is_empty() }  // So no call was left out.
 
     if read_file_bytes("Z") is none {
-      expect reply == "Couldn't save to Z.\n\n"
+      expect reply == not_saved_in("Z")
     } else {
       expect reply == saved_in("Z") or (unused.is_empty() and reply == left_behind)
       expect saved_changes("Z").is_empty()
@@ -1037,7 +971,7 @@ test "a file that's lost as soon as it's made is only left behind if it's there"
 
       if was_made == true {
         is_left = mishap is :added_to | :made_unreadable
-        expect output.ends_with(if is_left { left_behind } else { "Couldn't save to Z.\n\n" })
+        expect output.ends_with(if is_left { left_behind } else { not_saved_in("Z") })
         return
       }
 
