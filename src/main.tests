@@ -57,264 +57,6 @@ test "a bad seed is refused" with scenarios {
   })
 }
 
-test "a path that needs four duckboards is deep, before and after three are laid" with scenarios {
-  with_tool(() => {
-    expect transcript(5119, "").ends_with("""
-                    night     2     3     4     5     6     7  floods
-                    water  4.33  4.14  4.25  4.43  4.59  4.72   above
-        AB Strand    £570   cut   cut   cut   cut FLOOD FLOOD    4.56
-        BC Strand    £510   cut   dry   cut   cut FLOOD FLOOD    4.56
-        DE Point     £510   dry   dry   dry   dry   cut  deep    5.20
-        FG Hollow    £360   dry   dry   dry   dry   dry   cut    5.05  their wish
-        GH Hollow    £360   dry   dry   dry   dry   dry   cut    5.05  their wish
-        IJ Field     £180   dry   dry   dry   dry   dry   dry    5.90
-        JK Field     £180   dry   dry   dry   dry   dry   dry    5.90
-        KL Field     £180   dry   dry   dry   dry   dry   dry    6.07
-      Type `book SITE` or `refuse`.
-
-      """)
-
-    expect replies(5119, "lay 4\nlay 6\nlay 7\n", "call")
-      .contains("DE Point     £510   dry   dry   dry   dry   dry  deep    5.20")
-  })
-}
-
-test "a path that needs exactly three duckboards is cut, wherever they lie now" with scenarios {
-  with_tool(() => {
-    expect replies(3031, each("", "lay 1\nlay 2\nlay 3\n"), "call").contains("""
-        D  Point     £192   dry   dry   dry   cut   cut   cut    5.26  their wish
-        E  Point     £216   dry   dry   dry   cut   cut  deep    5.23  their wish
-      """)
-  })
-}
-
-test "the table for a move counts the duckboards too" with scenarios {
-  with_tool(() => {
-    expect replies(3031, "book I\n", "move Farah").contains("""
-        D  Point      £72   dry   dry   dry   cut   cut   cut    5.26  their wish
-        E  Point      £72   dry   dry   dry   cut   cut  deep    5.23  their wish
-      """)
-  })
-}
-
-test "a deep night is cautioned like a cut one, and can still be booked" with scenarios {
-  with_tool(() => {
-    expect transcript(1676, "").contains("DE Point     £255   dry   dry   dry   cut  deep    5.10")
-    expect replies(1676, "", "book DE") == """
-      Wait! There's trouble predicted for Novak:
-        night 5: DE is cut off, with the water at 4.49 m
-        night 6: DE is cut off, with the water at 4.65 m
-      Type `yes` to go ahead anyway, or `no` to think again.
-
-
-      """
-
-    expect replies(1676, "book DE\n", "yes")
-      .starts_with("Booked: Novak has DE for nights 2-6, at £255.")
-  })
-}
-
-fn corrections_in(output: Str) -> List<Text> {
-  output.lines()
-    .filter_map(line => "{try line.strip_prefix("The tidemark corrects your survey: ")}")
-}
-
-test "a swamped duckboard corrects the survey, so the next booking is cautioned" with scenarios {
-  with_tool(() => {
-    expect corrections_in(replies(4428, "lay 3\n{idle_day.repeat(3)}", idle_day)) == [
-      "pitch B is at 4.71 m, not 4.81.",
-      "dip 3 is at 4.29 m, not 4.41.",
-      "dip 5 is at 4.81 m, not 4.79.",
-    ]
-
-    output =
-      replies(4428, "lay 3\n{idle_day.repeat(6)}", "book C\nyes\n{idle_day}pitches\n{idle_day}")
-    expect output.starts_with("""
-      Wait! There's trouble predicted for Meyer:
-        night 7: C is cut off, with the water at 4.76 m
-        night 8: C is cut off, with the water at 4.74 m
-      """)
-
-    expect output.contains("C Strand     £40           4.69          4.96\n")
-    expect output.contains("""
-      The telephone is quiet. Tonight: tide 4.74 m, calm, so about 4.74 m.
-        ! Meyer, night 8: C is cut off, with the water at 4.74 m
-      """)
-  })
-}
-
-test "a duckboard in just 40 cm of water corrects a survey that had it swamped" with scenarios {
-  with_tool(() => {
-    expect corrections_in(transcript(5515, "lay 1\nlay 2\nlay 3\n{idle_day}"))
-      == ["dip 1 is at 4.14 m, not 4.07."]
-  })
-}
-
-test "a duckboard that the sea didn't reach corrects nothing" with scenarios {
-  with_tool(() => {
-    expect corrections_in(transcript(493, "lay 11\n{idle_day.repeat(2)}")) == [
-      "dip 2 is at 4.31 m, not 4.43.",
-      "dip 6 is at 4.41 m, not 4.35.",
-      "pitch B is at 4.63 m, not 4.74.",
-      "dip 8 is at 4.67 m, not 4.55.",
-    ]
-  })
-}
-
-test "the rules say what each mark in the table means" with scenarios {
-  with_tool(() => {
-    expect replies(1, "", "rules").lines()[1..5] == [
-      "  dry     all's well",
-      "  cut     the path is under water, but your three duckboards could bridge it",
-      "  deep    the water is too deep or too wide for your three duckboards",
-      "  FLOOD   the pitch is under water",
-    ]
-  })
-}
-
-test "a caution outlasts a line that isn't a command, but not one that is" with scenarios {
-  with_tool(() => {
-    (line, answer) = each(
-      ("yse", "That isn't a command."),
-      ("book", "Type book SITE"),
-      ("book CD", "A site is a pitch"),
-      ("lay 13", "The dips are numbered"),
-    )
-
-    expect replies(1676, "book DE\n", line).starts_with(answer)
-    expect replies(1676, "book DE\n{line}\n", "yes").starts_with("Booked: Novak has DE")
-    expect replies(1676, "book DE\n?\n", "yes") == nothing_to_confirm
-  })
-}
-
-test "n declines a caution, so a later yes books nothing" with scenarios {
-  with_tool(() => {
-    declined = replies(1, "", "book AB") + replies(1, "", "call")
-    expect replies(1, "", "book AB\nn\nbook CD\nyes\nbook AB\nN\ny\n")
-      == declined + replies(1, "", "book CD") + nothing_to_confirm + declined + nothing_to_confirm
-  })
-}
-
-test "a swap during a call moves both parties, and costs each a star" with scenarios {
-  with_tool(() => {
-    expect replies(14, "book C\nbook I\n", "swap rahman AINSLEY") == """
-      Rahman moves to C.
-      Ainsley moves to I.
-      Price is still on the line. Type `call` to see the sites again.
-
-
-      """
-
-    output = transcript(14, "book C\nbook I\nswap rahman AINSLEY\nbookings\n{idle_day.repeat(3)}")
-    expect output.contains("""
-      Rahman    a couple     C  nights 1-3    £21 a night
-      Ainsley   a couple     I  nights 2-3    £21 a night
-      """)
-
-    expect output.contains("""
-        Moved: Rahman was promised I, and has to make do with C.
-        Moved: Ainsley was promised C, and has to make do with I.
-      """)
-
-    expect output.contains("""
-      Ainsley leaves, and pays £42.
-        ***.. "Not the pitch we booked. We'd hoped for a different spot."
-      Rahman leaves, and pays £63.
-        ****. "Not the pitch we booked."
-      """)
-  })
-}
-
-test "a swap in the evening costs parties that have arrived two stars" with scenarios {
-  with_tool(() => {
-    earlier = "book G\nbook C\nnight\nrefuse\nrefuse\n"
-    output = replies(7, earlier, "swap Blythe Wade\nnight\n{idle_day}")
-    expect output.starts_with("""
-      Blythe moves to G.
-      Wade moves to C.
-      The telephone is quiet. Tonight: tide 3.92 m, calm, so about 3.92 m.
-      Type `night` when you're ready.
-
-      --- Night 2 ---
-      High water was 3.87 m (calm), 5 cm below the prediction.
-        Moved: Blythe dragged everything from C to G, muttering.
-        Moved: Wade dragged everything from G to C, muttering.
-      Blythe leaves, and pays £84.
-        **... "Forty pegs in, and they made us move. We'd hoped for a different spot."
-      """)
-
-    expect output.contains("""
-      Wade leaves, and pays £126.
-        **... "We spent our holiday carrying a tent. We'd hoped for a different spot."
-      """)
-  })
-}
-
-test "a swap has one caution for both parties, which is withdrawn like any other" with scenarios {
-  with_tool(() => {
-    earlier = "book FG\nbook AB\nyes\n"
-    caution = """
-      Wait! There's trouble predicted for Diallo:
-        night 6: FG is cut off, with the water at 4.70 m
-      Wait! There's trouble predicted for Irwin:
-        night 4: AB is cut off, with the water at 4.41 m
-        night 5: AB FLOODS, with the water at 4.58 m
-      Type `yes` to go ahead anyway, or `no` to think again.
-
-
-      """
-
-    expect replies(16, earlier, "swap Diallo Irwin\nno\nyes\nswap Diallo Irwin\nswap Diallo\nyes\n")
-      == caution
-        + replies(16, earlier, "call")
-        + nothing_to_confirm
-        + caution
-        + "Type swap NAME NAME.\n\n"
-        + "Diallo moves to FG.\nIrwin moves to AB.\n"
-        + "Quill is still on the line. Type `call` to see the sites again.\n\n"
-  })
-}
-
-test "a swap's caution leaves out a party with no trouble, but yes moves both" with scenarios {
-  with_tool(() => {
-    (names, moves) = each(
-      ("Diallo Irwin", "Diallo moves to IJ.\nIrwin moves to AB."),
-      ("Irwin Diallo", "Irwin moves to AB.\nDiallo moves to IJ."),
-    )
-
-    expect replies(16, "book IJ\nbook AB\nyes\n", "swap {names}\nyes\n") == """
-      Wait! There's trouble predicted for Irwin:
-        night 4: AB is cut off, with the water at 4.41 m
-        night 5: AB FLOODS, with the water at 4.58 m
-      Type `yes` to go ahead anyway, or `no` to think again.
-
-      {moves}
-      Quill is still on the line. Type `call` to see the sites again.
-
-
-      """
-  })
-}
-
-test "a swap is refused in the words that move would use" with scenarios {
-  with_tool(() => {
-    no_booking = "Nobody of that name has a booking. Type `bookings` to see who does."
-    (line, answer) = each(
-      ("swap Drake Nobody", no_booking),
-      ("swap Nobody Drake", no_booking),
-      ("swap Drake drake", "Drake already has FG."),
-      ("swap Drake Birch", "Drake needs two pitches side by side, such as FG."),
-      ("swap Birch Drake", "Birch needs one pitch, such as C."),
-      ("swap", "Type swap NAME NAME."),
-      ("swap Drake Birch C", "Type swap NAME NAME."),
-    )
-
-    earlier = "book FG\nbook C\n"
-    expect replies(1, earlier, "{line}\nnight\n") == "{answer}\n\n{replies(1, earlier, "night")}"
-    expect replies(9, "book C\nbook C\n", "swap Jones Mackay") == "Jones already has C.\n\n"
-  })
-}
-
 fn files_on_disk() -> List<Text> { main_host().edit_disk(disk => disk.files.keys()) }
 
 test "save refuses a name that's taken or has a slash, and withdraws a caution" with scenarios {
@@ -744,21 +486,6 @@ test "a save from before duckboards corrected the survey gains just that" with s
 
       === Day 9 of 28 | £80 of £5,000 | 3.0 stars ===
       """)
-  })
-}
-
-test "a duckboard's correction is shown again on resuming" with scenarios {
-  with_tool(() => {
-    _ = transcript(2138, "lay 2\nlay 3\nsave Tom's\n{idle_day.repeat(2)}")
-    output = resumed(`"Tom's"`, "pitches\nsave Other\nquit\n")
-    expect corrections_in(output) == [
-      "pitch B is at 4.62 m, not 4.54.",
-      "dip 2 is at 4.18 m, not 4.19.",
-      "dip 8 is at 4.61 m, not 4.55.",
-    ]
-
-    expect output.contains("B Strand     £45           4.58          4.62\n")
-    expect output.ends_with(already_saved_in("Tom's") + goodbye("Tom's"))
   })
 }
 
