@@ -1,7 +1,11 @@
 // The tests in this folder run the real main on a simulated machine, with a file for each subject.
 // These are the helpers that they share.
-import server/scenarios { HostProcess, becomes_true, read_file_bytes, run_command, start_command }
-import ../journal { Change }
+import file_details
+import io
+import server/scenarios {
+  HostProcess, becomes_true, read_file_bytes, run_command, start_command, write_file,
+}
+import ../journal { Change, Journal }
 import ../layout
 import ../main
 
@@ -47,6 +51,35 @@ pub fn saved_changes(name: Str = "Dunes") -> List<Change> {
   file = read_file_bytes(name) else panic("it's saved")
   body = layout.body_in(file) else panic("the file isn't whole")
   layout.decode(body)?.changes else panic("the body isn't a journal")
+}
+
+// What another program may do to a season's file.
+pub type Mishap =
+  | removed
+  | renamed
+  | replaced_by_copy
+  | replaced_by_folder
+  | overwritten
+  | cut_short
+  | added_to
+  | made_unreadable
+
+pub fn cause(mishap: Mishap, name: Str) {
+  path: Path = "./{name}"
+  contents = read_file_bytes(name) else panic("it's saved")
+  match mishap {
+    :removed => io.remove(path)
+    :renamed => io.rename(path, "Elsewhere")
+    :replaced_by_copy => io.save(path, contents)
+    :replaced_by_folder => {
+      io.remove(path)
+      io.make_folders(path)
+    }
+    :overwritten => write_file(name, layout.contents(layout.encode(Journal { seed: 2 })))
+    :cut_short => io.open_to_write(path).resize(contents.size - 1)
+    :added_to => io.open_to_write(path).add("\n")
+    :made_unreadable => file_details.chmod(path, 0o200)
+  }
 }
 
 // The rest are replies that many tests expect, each with the empty line that follows it. They don't
