@@ -2,19 +2,17 @@
 import codec
 import file_details
 import random
-import sim
 import tasks
 import server/scenarios {
-  becomes_true, main_host, read_file, read_file_bytes, remove_file, run_command, set_disk_fault,
-  start_command, write_file,
+  becomes_true, main_host, read_file_bytes, run_command, start_command, write_file,
 }
 import ./fixtures { site }
-import ./journal { Change, Journal }
+import ./journal { Journal }
 import ./layout
 import ./screens { random_line }
 import ./scenes/harness {
-  Mishap, already_saved_in, cause, goodbye, idle_day, name_taken, not_saved_in, nothing_to_confirm,
-  replies, resumed, saved_changes, saved_in, saving_game, transcript, with_tool,
+  already_saved_in, goodbye, idle_day, nothing_to_confirm, replies, resumed, saved_changes,
+  saved_in, saving_game, transcript, with_tool,
 }
 
 test "a season ends by itself after its last night" with scenarios {
@@ -56,79 +54,6 @@ test "a bad seed is refused" with scenarios {
   })
 }
 
-fn files_on_disk() -> List<Text> { main_host().edit_disk(disk => disk.files.keys()) }
-
-test "save refuses a name that's taken or has a slash, and withdraws a caution" with scenarios {
-  with_tool(() => {
-    write_file("notes.txt", "Buy more pegs.\n")
-    output = transcript(
-      1,
-      "save notes.txt\nsave camp/one\nbook AB\nSAVE Fresh\nyes\n"
-        + "book AB\nsave\nsave two words\nyes\nquit\n",
-    )
-
-    caution = replies(1, "", "book AB")
-    expect output
-      == transcript(1, "")
-        + name_taken("notes.txt")
-        + not_saved_in("camp/one")
-        + caution
-        + saved_in("Fresh")
-        + nothing_to_confirm
-        + caution
-        + "Type save NAME.\n\nType save NAME.\n\n"
-        + replies(1, "book AB\n", "yes")
-        + goodbye("Fresh")
-    expect read_file("notes.txt") == "Buy more pegs.\n"
-  })
-}
-
-test "a folder's name is taken, but a slash comes first" with scenarios {
-  with_tool(() => {
-    write_file("camp/one", "")
-    taken = each("camp", ".", "..")
-    expect replies(1, "", "save {taken}") == name_taken(taken)
-    expect replies(1, "", "save camp/one") == not_saved_in("camp/one")
-  })
-}
-
-test "a season is only saved once, whatever the second name" with scenarios {
-  with_tool(() => {
-    expect transcript(1, "save Dunes\nsave {each("Dunes", "Other", "a/b")}\n")
-      .ends_with(already_saved_in("Dunes"))
-    expect files_on_disk() == ["Dunes"]
-  })
-}
-
-test "a season that isn't saved writes nothing" with scenarios {
-  with_tool(() => {
-    _ = transcript(1, "book FG\nsave\nsave a/b\n{idle_day}quit\n")
-    expect files_on_disk().is_empty()
-  })
-}
-
-test "if the file can't be made, play goes on unsaved" with scenarios {
-  with_tool(() => {
-    set_disk_fault(:full)
-    expect transcript(1, "save Dunes\nbook FG\nquit\n")
-      == transcript(1, "")
-        + not_saved_in("Dunes")
-        + transcript(1, "book FG\nquit\n").trim_prefix(transcript(1, ""))
-    expect files_on_disk().is_empty()
-  })
-}
-
-test "a change that can't be saved ends the game without its reply" with scenarios {
-  with_tool(() => {
-    process = saving_game()
-    set_disk_fault(each(:full, :error))
-    process.type_text("reviews\nbook FG\n")
-    expect process.wait_for_exit(1s) == 1
-    expect process.stdout().ends_with("the more people call.\n\n")
-    expect process.stderr().contains("Dunes")
-  })
-}
-
 // `call`'s screen, without the empty line that follows a reply.
 fn call_after(earlier: Str) -> Text { replies(1, earlier, "call").trim_suffix("\n") }
 
@@ -167,8 +92,8 @@ test "a season goes on over three sittings, with all but its caution" with scena
     expect resumed("./Dunes", "{third}quit\n")
       == second_morning("£56 of £5,000 | 2.9 stars")
         + call_after("book FG\n{first}{second}")
-        + replies(1, "book FG\n{first}{second}", "{third}quit\n").trim_suffix("\n")
-        + "Your season is saved in ./Dunes.\n\n"
+        + replies(1, "book FG\n{first}{second}", third)
+        + goodbye("./Dunes", takings: 56)
   })
 }
 
@@ -209,30 +134,6 @@ test "a finished season shows its last report and its accounts, and ends" with s
     ending = output.cut_text("--- Night 28 ---").1 else panic("the season ended")
     expect resumed("Dunes", "map\n") + "\n"
       == "THE TIDAL CAMPGROUND (season 1)\nWelcome back.\n\n--- Night 28 ---{ending}"
-  })
-}
-
-test "a name that looks like an option resumes as save says" with scenarios {
-  with_tool(() => {
-    name = each("-x", "-", "--seed")
-    expect replies(1, "", "save {name}").contains("`--resume {name}`")
-    expect resumed(name, "quit\n").ends_with(goodbye(name))
-  })
-}
-
-test "the hint quotes a name that isn't plain, and nothing else does" with scenarios {
-  with_tool(() => {
-    (name, word) = each(
-      ("Dunes(2)", "'Dunes(2)'"),
-      ("Tom's", `'Tom'\''s'`),
-      (`"Dunes"`, `'"Dunes"'`),
-      ("a+b", "'a+b'"),
-      ("Dünen", "'Dünen'"),
-      ("My-season_2.txt", "My-season_2.txt"),
-    )
-
-    expect replies(1, "", "save {name}\nquit\n")
-      == "Saved in {name}. Go on another day with `--resume {word}`.\n\n" + goodbye(name)
   })
 }
 
@@ -327,54 +228,6 @@ test "a swap is saved as one change, and resumes" with scenarios {
   })
 }
 
-test "whatever fails, the file resumes with every change whose reply was seen" with scenarios {
-  with_tool(() => {
-    _ = transcript(1, "book FG\nsave Dunes\n")
-    typed = ["move Drake AB\nyes\n", "lay 3\n"]
-    shown = simulate(() => run_command("--resume Dunes", input: typed.join(""))).stdout
-    seen = shown.count("Drake moves to AB") + shown.count("Duckboards: on 3")
-
-    // The next change is shorter than the move, part of which may be in the file.
-    output = resumed("Dunes", "refuse\n")
-    changes = saved_changes()
-    kept = changes.size - 2
-    all: List<Change> = [:booked(site("FG")), :moved("Drake", site("AB")), :laid(3)]
-    expect seen <= kept <= seen + 1 and changes == all[..1 + kept] + [:turned_away]
-    expect output.ends_with(replies(1, "book FG\n{typed[..kept].join("")}", "refuse\n"))
-  })
-}
-
-test "whatever fails, the file has all of a swap or none of it" with scenarios {
-  with_tool(() => {
-    earlier = "book G\nbook C\n"
-    _ = transcript(7, "{earlier}save Dunes\n")
-    shown = simulate(() => run_command("--resume Dunes", input: "swap Blythe Wade\n")).stdout
-    output = resumed("Dunes", "night\n")
-    expect output.ends_with(replies(7, "{earlier}swap Blythe Wade\n", "night"))
-      or (not shown.contains("moves to") and output.ends_with(replies(7, earlier, "night")))
-  })
-}
-
-test "whatever fails, a save leaves a whole season or no file of that name" with scenarios {
-  with_tool(() => {
-    shown = simulate(() => run_command("--seed 1", input: "book FG\nsave Dunes\n")).stdout
-    if shown.contains("Saved in Dunes.") or read_file_bytes("Dunes") is not none {
-      expect resumed("Dunes", "").contains("Ring ring! Birch")
-    }
-  })
-}
-
-test "of two games that save to one name at once, just one does" with scenarios {
-  with_tool(() => {
-    outputs =
-      simulate(only: [], () => tasks.map_index(2, i => transcript(i, "save Dunes\nlay 3\n")))
-    expect outputs.count(output => output.contains("Dunes already exists.")) == 1
-    winner =
-      outputs.find_where(output => output.contains("Saved in Dunes.")) else panic("one saved")
-    expect resumed("Dunes", "").contains("(season {winner})") and saved_changes() == [:laid(3)]
-  })
-}
-
 test "games that resume at once take turns or are turned away, and lose nothing" with scenarios {
   with_tool(() => {
     _ = transcript(1, "save Dunes\n")
@@ -462,63 +315,5 @@ test "a save from before duckboards corrected the survey gains just that" with s
 
       === Day 9 of 28 | £80 of £5,000 | 3.0 stars ===
       """)
-  })
-}
-
-const left_behind = "Couldn't save to Z.\nZ was left behind, and won't be kept up to date.\n\n"
-
-test "a save that can't lock its file says that it left it behind" with scenarios {
-  with_tool(() => {
-    main_host().edit_disk(disk => { disk.has_flock = false })
-    output = transcript(1, "save Z\nbook FG\nsave Z\nquit\n")
-    expect output
-      == transcript(1, "") + left_behind + replies(1, "", "book FG") + name_taken("Z") + goodbye()
-    expect saved_changes("Z").is_empty()
-  })
-}
-
-test "whichever call on the disk fails, save says whether it left a file" with scenarios {
-  with_tool(() => {
-    opening = transcript(1, "")
-    passing = each(0..=60)
-    main_host().edit_disk(disk => { disk.failing_calls = [passing] })
-    reply = transcript(1, "save Z\n").trim_prefix(opening)
-    unused = main_host().edit_disk(disk => replace(edit disk.failing_calls, []))
-    if passing == 60 { expect not unused.is_empty() }  // So no call was left out.
-
-    if read_file_bytes("Z") is none {
-      expect reply == not_saved_in("Z")
-    } else {
-      expect reply == saved_in("Z") or (unused.is_empty() and reply == left_behind)
-      expect saved_changes("Z").is_empty()
-    }
-  })
-}
-
-test "a file that's lost as soon as it's made is only left behind if it's there" with scenarios {
-  with_tool(() => {
-    mishap = each(Mishap.removed, :replaced_by_folder, :overwritten, :added_to, :made_unreadable)
-    for operation in 1..=60 {
-      (output, was_made) = sim.pause_at_file_operation(
-        operation,
-        1m,
-        () => transcript(1, "save Z\n"),
-        _ => {
-          is_there = read_file_bytes("Z") is not none
-          if is_there { cause(mishap, "Z") }
-          is_there
-        },
-      )
-
-      if was_made == true {
-        is_left = mishap is :added_to | :made_unreadable
-        expect output.ends_with(if is_left { left_behind } else { not_saved_in("Z") })
-        return
-      }
-
-      remove_file("Z")
-    }
-
-    panic("the file was never made")
   })
 }

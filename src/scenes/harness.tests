@@ -3,7 +3,7 @@
 import file_details
 import io
 import server/scenarios {
-  HostProcess, becomes_true, read_file_bytes, run_command, start_command, write_file,
+  HostProcess, becomes_true, main_host, read_file_bytes, run_command, start_command, write_file,
 }
 import ../journal { Change, Journal }
 import ../layout
@@ -46,6 +46,8 @@ pub fn ask(process: HostProcess, line: Str) -> Text {
   expect becomes_true(1s, () => process.stdout() != before)
   process.stdout().trim_prefix(before)
 }
+
+pub fn files_on_disk() -> List<Text> { main_host().edit_disk(disk => disk.files.keys()) }
 
 pub fn saved_changes(name: Str = "Dunes") -> List<Change> {
   file = read_file_bytes(name) else panic("it's saved")
