@@ -100,6 +100,69 @@ test "a finished season shows its last report and its accounts, and ends" with s
   })
 }
 
+// Each line is a day of season 1. Everyone is booked, and all but the last few are then canceled.
+const fickle_season = """
+  book KL, cancel Drake, book L, cancel Birch
+  book L, cancel Larkin, book KL, cancel Evans, book L, cancel Reyes
+  book L, cancel Darzi, book L, cancel Shah
+  book L, cancel Garcia, book L, cancel Calder
+  book L, cancel Banerjee
+  book L, cancel Jones, book KL, cancel Nair
+  book KL, cancel Meyer, book KL, cancel Pike
+  book L, cancel Jarvis, book L, cancel Farah
+  book L, cancel Haddad
+  book KL, cancel Marsh, book L, cancel Chan
+  book L, cancel Ibarra
+  book KL, cancel Shaw
+  book KL, cancel Nagy, book L, cancel Lund
+  book L, cancel Gupta
+  book KL, cancel Heron
+  book L, cancel Dubois
+  book L, cancel Akhtar
+  book L, cancel Gill
+  book KL, cancel Acheson
+  book KL, cancel Wren, book L, cancel Kim
+  book L, cancel Kovac
+  book KL, cancel Crane, book L, cancel Rossi
+  book KL, cancel Vidal, book L, cancel Quinn
+  book KL, cancel Swift
+  book L, book KL
+  book J, book GH
+  book I, book L
+  book DE, book F
+  """
+
+test "a whole season of bookings and cancellations is resumed after its end" with scenarios {
+  with_tool(() => {
+    ending = """
+      --- Night 28 ---
+      High water was 3.95 m (calm), 3 cm below the prediction.
+        Noise: Flores on J was kept awake by Clegg and Brook.
+      Brook leaves, and pays £36.
+        ****. "We'd hoped for a different spot."
+      Flores leaves, and pays £21.
+        ***.. "Bongos until three in the morning. We'd hoped for a different spot."
+      Frost leaves, and pays £60.
+        ***** "Sand in everything, and we loved it."
+      Clegg leaves, and pays £24.
+        ****. "We'd hoped for a different spot."
+      Nguyen leaves, and pays £85.
+        ****. "We'd hoped for a different spot."
+      Engel leaves, and pays £36.
+        ***** "See you next summer."
+
+      === The season is over | £292 of £5,000 | 3.9 stars ===
+      The landlord lets the dunes go back to the rabbits.
+
+      """
+
+    days = fickle_season.lines().map(day => "{day.replace(", ", "\n")}\nnight\n")
+    expect transcript(1, "save Dunes\n{days.join("")}map\n").ends_with("{ending}\n")
+    expect resumed("Dunes", "night\n")
+      == "THE TIDAL CAMPGROUND (season 1)\nWelcome back.\n\n{ending}"
+  })
+}
+
 test "a swap is saved as one change, and resumes" with scenarios {
   with_tool(() => {
     _ = transcript(7, "book G\nbook C\nsave Dunes\nswap Blythe Wade\nquit\n")

@@ -121,3 +121,43 @@ test "a swap is refused in the words that move would use" with scenarios {
     expect replies(9, "book C\nbook C\n", "swap Jones Mackay") == "Jones already has C.\n\n"
   })
 }
+
+test "a swap is refused if a third party is in its way" with scenarios {
+  with_tool(() => {
+    output = replies(
+      159,
+      "book I\nbook I\nbook J\n",
+      "swap Lind Ellery\nswap Ellery Lind\nswap Lind Wolfe\nbookings",
+    )
+
+    expect output == """
+      Wolfe has I for nights 2-7.
+
+      Wolfe has I for nights 2-7.
+
+      Lind moves to I.
+      Wolfe moves to J.
+      The telephone is quiet. Tonight: tide 3.98 m, calm, so about 3.98 m.
+      Type `night` when you're ready.
+
+      night 1    2    3    4    5    6    7    8    9    10   11   12   13
+          A .    .    .    .    .    .    .    .    .    .    .    .    .
+          B .    .    .    .    .    .    .    .    .    .    .    .    .
+          C .    .    .    .    .    .    .    .    .    .    .    .    .
+          D .    .    .    .    .    .    .    .    .    .    .    .    .
+          E .    .    .    .    .    .    .    .    .    .    .    .    .
+          F .    .    .    .    .    .    .    .    .    .    .    .    .
+          G .    .    .    .    .    .    .    .    .    .    .    .    .
+          H .    .    .    .    .    .    .    .    .    .    .    .    .
+          I Elle Lind Lind Lind Lind .    .    .    .    .    .    .    .
+          J .    Wolf Wolf Wolf Wolf Wolf Wolf .    .    .    .    .    .
+          K .    .    .    .    .    .    .    .    .    .    .    .    .
+          L .    .    .    .    .    .    .    .    .    .    .    .    .
+      Ellery    cyclists     I  night 1       £15 a night
+      Lind      surfers      I  nights 2-5    £12 a night
+      Wolfe     surfers      J  nights 2-7    £12 a night
+
+
+      """
+  })
+}
