@@ -1,21 +1,16 @@
-import random
-import ./commands { parse }
 import ./fixtures { site }
-import ./screens { random_line }
-import ./session { Session }
+import ./random_play { Turn, each_turn }
 
 test "in any season, the journal gives back the season and its latest report" (seed: u32) {
   set_time_limit(120s)
-  var rng = random.new(seed), playing = Session.new(Game.new(seed))
   var written = Journal { seed }, report: Report? = none
-  while not playing.game.is_over {
-    reply = playing.handle(parse(random_line(playing.game, edit rng)))
+  each_turn(seed, (Turn { reply, playing, .. }, edit rng) => {
     if change_in(reply) is some(change) { written.changes.push(change) }
     if reply is :morning(latest) { report = latest }
     if playing.game.is_over or rng.chance(0.005) {
       expect written.replay() == Progress { season: playing.game, report }
     }
-  }
+  })
 }
 
 test "a journal with a change that couldn't have been made isn't replayed" {

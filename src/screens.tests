@@ -1,30 +1,11 @@
 // These tests play whole seasons at random, and keep their own books from what each reply says.
-import random
 import ./commands { parse }
 import ./fixtures
 import ./game { with_gale, with_later_secrets_of, with_secrets_of }
 import ./parties { Kind }
+import ./random_play { Turn, each_turn }
 import ./session { Session }
 import ./pitches
-
-// A line that has a fair chance of doing something.
-pub fn random_line(season: Game, edit rng: random.Rng) -> Text {
-  width = 1 + rng.below(2)
-  site = rng.choice(pitches.sites_of_width(width))?.name() else panic("there are sites")
-  name = rng.choice(season.register.bookings.keys()) else "Nobody"
-  match rng.below(26) {
-    0..=6 => "book {site}"
-    7..=11 => "yes"
-    12 => "refuse"
-    13..=14 => "move {name} {site}"
-    15 => if rng.chance(0.3) { "cancel {name}" } else { "move {name}" }
-    16 => "lay {rng.between(1, 12)}"
-    17 => "lift {rng.choice(season.duckboards) else 1}"
-    18..=19 => Page.all[rng.below(Page.all.size)].name
-    20..=21 => "swap {name} {rng.choice(season.register.bookings.keys()) else "Nobody"}"
-    else => "night"
-  }
-}
 
 // A party, as the test has it in its books. `ground` is the letters of its pitches.
 data Guest {
@@ -164,10 +145,8 @@ fn placed_by(reply: Reply) -> List<Booking> {
 
 test "in any season, the books balance and every flood was on the screen before" (seed: u32) {
   set_time_limit(120s)
-  var rng = random.new(seed), playing = Session.new(Game.new(seed)), books = Books {}
-  var last_screen = opening(playing.game, seed)
-  while not playing.game.is_over {
-    reply = playing.handle(parse(random_line(playing.game, edit rng)))
+  var books = Books {}, last_screen = opening(Game.new(seed), seed)
+  each_turn(seed, (Turn { reply, playing, .. }, edit _rng) => {
     for booking in placed_by(reply) {
       for tonight in floods_in_tide_table(playing.game, booking) {
         expect last_screen.contains("night {tonight}: {booking.site.name()} FLOODS")
@@ -180,10 +159,11 @@ test "in any season, the books balance and every flood was on the screen before"
     expect playing.game.duckboards.size <= 3
     last_screen = show(reply, playing.game)
     expect last_screen.ends_with("\n")
-  }
-
-  expect books.guests.is_empty()
-  expect Map.of(playing.game.reviews, review => (review.name, Int(review.stars))) == books.stars
+    if playing.game.is_over {
+      expect books.guests.is_empty()
+      expect Map.of(playing.game.reviews, review => (review.name, Int(review.stars))) == books.stars
+    }
+  })
 }
 
 // The price on each row of a screen that has one, by the row's first word.
@@ -202,9 +182,8 @@ test "in any season, the prices in the tables and the bookings are the ones that
   seed: u32,
 ) {
   set_time_limit(120s)
-  var rng = random.new(seed), playing = Session.new(Game.new(seed)), books = Books {}
-  while not playing.game.is_over {
-    reply = playing.handle(parse(random_line(playing.game, edit rng)))
+  var books = Books {}
+  each_turn(seed, (Turn { reply, playing, .. }, edit _rng) => {
     books.note(reply)
     expect playing.game.takings == books.takings
     expect prices_on(pages.bookings(playing.game))
@@ -221,7 +200,7 @@ test "in any season, the prices in the tables and the bookings are the ones that
         expect shown == price(letters, party.kind) * party.stay.nights()
       }
     }
-  }
+  })
 }
 
 // Tries the command on every site, with a `yes` after any caution, and compares the table with
@@ -247,23 +226,19 @@ test "in any season, a table offers just the sites that can be had, and marks th
   seed: u32,
 ) {
   set_time_limit(120s)
-  var rng = random.new(seed), playing = Session.new(Game.new(seed))
-  while not playing.game.is_over {
-    reply = playing.handle(parse(random_line(playing.game, edit rng)))
+  each_turn(seed, (Turn { reply, playing, .. }, edit _rng) => {
     if reply is :options(booking) {
       expect_table_is_true(playing, show(reply, playing.game), "move {booking.party.name}")
     } else if reply is :booked(_) and playing.game.caller() is not none {
       expect_table_is_true(playing, show(reply, playing.game), "book")
     }
-  }
+  })
 }
 
 test "in any season, a caution's answers can be given by their first letters" (seed: u32) {
   set_time_limit(120s)
-  var rng = random.new(seed), playing = Session.new(Game.new(seed))
-  while not playing.game.is_over {
-    reply = playing.handle(parse(random_line(playing.game, edit rng)))
-    if reply is not :caution(_) { continue }
+  each_turn(seed, (Turn { reply, playing, .. }, edit _rng) => {
+    if reply is not :caution(_) { return }
     asked = show(reply, playing.game)
     answers = asked.words().filter_map(word => word.strip_prefix("`")?.strip_suffix("`"))
     expect answers.size == 2
@@ -272,7 +247,7 @@ test "in any season, a caution's answers can be given by their first letters" (s
       expect in_short.handle(parse(answer[..1])) == in_full.handle(parse(answer))
       expect in_short == in_full
     }
-  }
+  })
 }
 
 // The lines of any caution that come before "Type `yes`", and the reply once it's been confirmed.
@@ -306,23 +281,18 @@ fn expect_swap_is_two_moves(playing: Session, first: Booking, second: Booking) {
 
 test "in any season, a swap does just what its two moves would, or nothing" (seed: u32) {
   set_time_limit(120s)
-  var rng = random.new(seed), playing = Session.new(Game.new(seed))
-  while not playing.game.is_over {
-    _ = playing.handle(parse(random_line(playing.game, edit rng)))
+  each_turn(seed, (Turn { playing, .. }, edit rng) => {
     booked = playing.game.register.in_order()
     if rng.chance(0.2) and rng.choice(booked) is some(first) {
       for second in booked { expect_swap_is_two_moves(playing, first, second) }
     }
-  }
+  })
 }
 
 test "in any season, a command gets the same answer whatever the secrets are" (seed: u32) {
   set_time_limit(120s)
-  var rng = random.new(seed), playing = Session.new(Game.new(seed))
-  while not playing.game.is_over {
-    before = playing.game
-    command = parse(random_line(before, edit rng))
-    reply = playing.handle(command)
+  var before = Game.new(seed)
+  each_turn(seed, (Turn { command, reply, playing }, edit rng) => {
     other_seed = u32(rng.below(1000))
     if reply is :morning(report) {
       var twin = with_later_secrets_of(before, other_seed)
@@ -333,7 +303,8 @@ test "in any season, a command gets the same answer whatever the secrets are" (s
     }
 
     expect show(reply, with_secrets_of(playing.game, other_seed)) == show(reply, playing.game)
-  }
+    before = playing.game
+  })
 }
 
 test "on any day, every screen predicts that night's water, with the forecast wind" {

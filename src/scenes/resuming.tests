@@ -10,7 +10,8 @@ import ../fixtures { site }
 import ../game { Game }
 import ../journal { Journal }
 import ../layout
-import ../screens { random_line }
+import ../random_play { random_line }
+import ../screens
 import ../session { Session }
 import ./harness {
   already_saved_in, goodbye, idle_day, nothing_to_confirm, replies, resumed, saved_changes,
