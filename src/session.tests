@@ -1,6 +1,8 @@
 import ./commands { parse }
 import ./fixtures
-import ./game { staged }
+import ./game { staged, with_later_secrets_of, with_secrets_of }
+import ./random_play { Turn, each_turn }
+import ./screens { show }
 
 // A season whose first caller is cautioned about the site that's returned with it.
 fn cautioned() -> (Session, Site) {
@@ -58,4 +60,61 @@ test "nothing that's done during a call loses that caller or the next" {
   for name in ["Kim", "Lund"] {
     expect session.handle(:refuse) is :turned_away(caller) and caller.name == name
   }
+}
+
+// The lines of any caution that come before "Type `yes`", and the reply once it's been confirmed.
+fn insist(edit playing: Session, line: Str) -> (List<Text>, Reply) {
+  reply = playing.handle(parse(line))
+  if reply is not :caution(_) { return ([], reply) }
+  lines = show(reply, playing.game).lines().map(each => "{each}")
+  (copy lines[..lines.size - 1], playing.handle(:confirm))
+}
+
+// What `move` makes of giving a party its partner's site, with the partner out of the way.
+fn move_alone(playing: Session, mover: Booking, partner: Booking) -> (List<Text>, Reply) {
+  var trial = playing
+  _ = trial.handle(:cancel(partner.party.name))
+  insist(edit trial, "move {mover.party.name} {partner.site.name()}")
+}
+
+fn expect_swap_is_two_moves(playing: Session, first: Booking, second: Booking) {
+  var trial = playing
+  (warned, reply) = insist(edit trial, "swap {first.party.name} {second.party.name}")
+  match (move_alone(playing, first, second), move_alone(playing, second, first)) {
+    ((first_warned, :moved(first_after)), (second_warned, :moved(second_after))) => {
+      expect reply == :swapped(first_after, second_after) and warned == first_warned + second_warned
+      var bookings = playing.game.register.bookings
+      for after in [first_after, second_after] { bookings[after.party.name] = after }
+      expect trial.game.register.bookings == bookings
+    }
+    else => expect reply is :refused(_) and warned.is_empty() and trial.game == playing.game
+  }
+}
+
+test "in any season, a swap does just what its two moves would, or nothing" (seed: u32) {
+  set_time_limit(120s)
+  each_turn(seed, (Turn { playing, .. }, edit rng) => {
+    booked = playing.game.register.in_order()
+    if rng.chance(0.2) and rng.choice(booked) is some(first) {
+      for second in booked { expect_swap_is_two_moves(playing, first, second) }
+    }
+  })
+}
+
+test "in any season, a command gets the same answer whatever the secrets are" (seed: u32) {
+  set_time_limit(120s)
+  var before = Game.new(seed)
+  each_turn(seed, (Turn { command, reply, playing }, edit rng) => {
+    other_seed = u32(rng.below(1000))
+    if reply is :morning(report) {
+      var twin = with_later_secrets_of(before, other_seed)
+      expect twin.pass_night() == report
+    } else if command is not :confirm {  // A new session has no caution to confirm.
+      var twin = Session.new(with_secrets_of(before, other_seed))
+      expect twin.handle(command) == reply
+    }
+
+    expect show(reply, with_secrets_of(playing.game, other_seed)) == show(reply, playing.game)
+    before = playing.game
+  })
 }
