@@ -34,7 +34,7 @@ pub fn change_in(reply: Reply) -> Change? {
     :lifted(dip) => :lifted(dip)
     :morning(_) => :night_passed
     :page(_) | :options(_) | :caution(_) | :refused(_) | :nothing_to_confirm => none
-    :save(_) | :goodbye => none
+    :save(_) | :quit => none
   }
 }
 

@@ -4,15 +4,15 @@ import ./journal { Journal, Progress }
 import ./save_file { LeftBehind, SaveFile, Unusable }
 import ./session { Reply }
 
-// What the player is to be told about a file.
+// The answer to `save` or `quit`.
 pub type Notice =
   | saved(name: Text)
   | already_saved(name: Text)
   | name_taken(name: Text)
-  | not_saved(name: Text)
-  | left_behind(name: Text)
-  | left_in(name: Text)
-  | no_longer_in(name: Text)
+  | save_failed(name: Text)
+  | save_failed_leaving_file(name: Text)
+  | file_lost(name: Text)     // `quit` gives the player a chance to save again.
+  | goodbye(saved_in: Text?)  // The game ends.
 
 pub type Keeper { pub readonly written: Journal, file: SaveFile? = none }
 
@@ -29,7 +29,7 @@ pub fn resume(name: Str) -> (Keeper, Progress) {
 // put in its file.
 pub fn Keeper.keep(edit self, reply: Reply) -> Notice? {
   // The player is only told that the season is in a file that has just been found to hold it.
-  claim if succeeds and result is some(:saved(name) | :already_saved(name) | :left_in(name)) {
+  claim if succeeds and result is some(:saved(name) | :already_saved(name) | :goodbye(some(name))) {
     @file is some(file)
       and file.name == name
       and any io.File.read_all(_, _) returned contents { file.is_held_by(contents) }
@@ -38,12 +38,20 @@ pub fn Keeper.keep(edit self, reply: Reply) -> Notice? {
   // A saved season stays saved, unless `save` or `quit` finds that its file is lost.
   claim if old @file is not none {
     (@file is not none and save_file.create never called)
-      or (reply is :save(_) | :goodbye and SaveFile.is_intact returned false)
+      or (reply is :save(_) | :quit and SaveFile.is_intact returned false)
   }
 
-  // `quit` always says which it is.
-  claim if succeeds and reply is :goodbye and old @file is some(file) {
-    result == if @file is none { Notice.no_longer_in(file.name) } else { :left_in(file.name) }
+  // `save` and `quit` always get an answer, and nothing else does.
+  claim if succeeds { (result is not none) == (reply is :save(_) | :quit) }
+
+  // Only `quit` says goodbye. It always does, naming any file, unless it finds the file lost.
+  claim if succeeds and result is some(:goodbye(_)) { reply is :quit }
+  claim if succeeds and reply is :quit {
+    if old @file is some(file) {
+      result == if @file is none { Notice.file_lost(file.name) } else { :goodbye(file.name) }
+    } else {
+      result == Notice.goodbye(none)
+    }
   }
 
   // Each of a saved season's changes is added to its file, once.
@@ -66,27 +74,31 @@ pub fn Keeper.keep(edit self, reply: Reply) -> Notice? {
 
   match reply {
     :save(name) => @save(name)
-    :goodbye => @drop_lost_file() else @file.map(file => Notice.left_in(file.name))
+    :quit => @quit()
     else => none
   }
 }
 
-// Makes the season an unsaved one if its file no longer holds it, and returns the news of that.
-fn Keeper.drop_lost_file(edit self) -> Notice? {
+// Makes the season an unsaved one if its file no longer holds it, and returns that file's name.
+fn Keeper.drop_lost_file(edit self) -> Text? {
   if @file is some(file) and file.is_intact() { return none }
-  @file.take().map(lost => Notice.no_longer_in(lost.name))
+  @file.take()?.name
+}
+
+fn Keeper.quit(edit self) -> Notice {
+  if @drop_lost_file() is some(name) { :file_lost(name) } else { :goodbye(@file?.name) }
 }
 
 fn Keeper.save(edit self, name: Str) -> Notice {
-  _ = @drop_lost_file()
+  _ = @drop_lost_file()  // A season whose file is lost is saved like any unsaved one.
   if @file is some(file) { return :already_saved(file.name) }
-  if name.has('/') { return :not_saved(name) }
+  if name.has('/') { return :save_failed(name) }
 
   @file = save_file.create(name, @written) catch e {
     return match e {
-      LeftBehind(_) => :left_behind(name)
+      LeftBehind(_) => :save_failed_leaving_file(name)
       io.Error(error) if error.reason is :exists => :name_taken(name)
-      io.Error(_) => :not_saved(name)
+      io.Error(_) => :save_failed(name)
     }
   }
 

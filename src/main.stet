@@ -46,7 +46,7 @@ fn play(season: Game, take keeping: Keeper) {
     reply = playing.handle(command)
     notice = keeping.keep(reply)
     io.write_stdout("{screens.show(reply, playing.game, notice)}\n")
-    if reply is :goodbye and notice is not some(:no_longer_in(_)) { return }
+    if notice is some(:goodbye(_)) { return }
   }
 }
 

@@ -81,7 +81,7 @@ fn start_of_day(season: Game) -> Text {
   reports.day_heading(season) + "\n" + desk.next_business(season)
 }
 
-// `season` is as the command left it.
+// `season` is as the command left it, and `notice` is the keeper's answer to `save` or `quit`.
 pub fn show(reply: Reply, season: Game, notice: Notice? = none) -> Text {
   claim if reply is :caution(caution) { result == desk.caution(caution) }
 
@@ -98,26 +98,25 @@ pub fn show(reply: Reply, season: Game, notice: Notice? = none) -> Text {
     :morning(report) => morning(report, season)
     :refused(reason) => "{refusal(reason)}\n"
     :nothing_to_confirm => "There's nothing to say yes to.\n"
-    :save(_) => about_file(notice)
-    :goodbye if notice is some(:no_longer_in(_)) => about_file(notice)
-    :goodbye =>
-      "You hang up your waders with {pounds(season.takings)} in the tin.\n{about_file(notice)}"
+    :save(_) | :quit => if notice is some(answer) { show_notice(answer, season) } else { "" }
   }
 }
 
-fn about_file(notice: Notice?) -> Text {
+fn show_notice(notice: Notice, season: Game) -> Text {
   match notice {
-    none => ""
-    some(:saved(name)) =>
+    :saved(name) =>
       "Saved in {name}. Go on another day with `--resume {wording.shell_word(name)}`.\n"
-    some(:already_saved(name)) => "This season is already saved in {name}.\n"
-    some(:name_taken(name)) => "{name} already exists. Choose another name.\n"
-    some(:not_saved(name)) => "Couldn't save to {name}.\n"
-    some(:left_behind(name)) =>
+    :already_saved(name) => "This season is already saved in {name}.\n"
+    :name_taken(name) => "{name} already exists. Choose another name.\n"
+    :save_failed(name) => "Couldn't save to {name}.\n"
+    :save_failed_leaving_file(name) =>
       "Couldn't save to {name}.\n{name} was left behind, and won't be kept up to date.\n"
-    some(:left_in(name)) => "Your season is saved in {name}.\n"
-    some(:no_longer_in(name)) =>
+    :file_lost(name) =>
       "{name} no longer holds this season. Type `save NAME` to keep it, or `quit` again.\n"
+    :goodbye(saved_in) => {
+      assurance = if saved_in is some(name) { "Your season is saved in {name}.\n" } else { "" }
+      "You hang up your waders with {pounds(season.takings)} in the tin.\n{assurance}"
+    }
   }
 }
 

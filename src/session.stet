@@ -36,8 +36,9 @@ pub type Reply =
   | morning(Report)
   | refused(Refusal)
   | nothing_to_confirm
-  | save(name: Text)  // How it went is for the keeper to say.
-  | goodbye
+  // These two depend on the season's file, so they're passed on for the keeper to answer.
+  | save(name: Text)
+  | quit
 
 // `shown` is the caution in the latest reply, if it was one. Only that can be confirmed.
 pub type Session { pub readonly game: Game, shown: Question? = none }
@@ -305,7 +306,7 @@ fn carry_out(edit season: Game, command: Command, seen: Question?) -> Reply {
     }
     :night => :morning(season.pass_night())
     :save(name) => :save(name)
-    :quit => :goodbye
+    :quit => :quit
   }
 }
 

@@ -9,7 +9,7 @@ import ./harness {
   saved_in, saving_game, transcript, with_tool,
 }
 
-fn no_longer_in(name: Str) -> Text {
+fn file_lost(name: Str) -> Text {
   "{name} no longer holds this season. Type `save NAME` to keep it, or `quit` again.\n\n"
 }
 
@@ -42,7 +42,7 @@ test "quit stops once to say that the file is gone, or is an older copy" with sc
     older = each(none, read_file_bytes("Dunes"))
     for line in ["book FG", "refuse", "night"] { _ = ask(process, line) }
     if older is some(contents) { write_file("Dunes", contents) } else { remove_file("Dunes") }
-    expect ask(process, "quit") == no_longer_in("Dunes")
+    expect ask(process, "quit") == file_lost("Dunes")
     expect ask(process, "quit") == goodbye()
     expect process.wait_for_exit(1s) == 0 and read_file_bytes("Dunes") == older
   })
@@ -70,7 +70,7 @@ test "what's added to a file is noticed even if a kill had left it mid-change" w
     expect becomes_true(1s, () => process.stdout().contains("Welcome back."))
     expect ask(process, "save Other") == already_saved_in("Dunes")
     cause(:added_to, "Dunes")
-    expect ask(process, "quit") == no_longer_in("Dunes")
+    expect ask(process, "quit") == file_lost("Dunes")
   })
 }
 
@@ -127,7 +127,7 @@ fn expect_the_truth_about_files(steps: [Step]) {
         }
       }
       :quit => if home is some(name) and suffered is not none {
-        expect ask(process, "quit") == no_longer_in(name) and process.wait_for_exit(1s) is none
+        expect ask(process, "quit") == file_lost(name) and process.wait_for_exit(1s) is none
         (home, suffered) = (none, none)
       } else {
         expect ask(process, "quit") == goodbye(home) and process.wait_for_exit(1s) == 0
