@@ -44,13 +44,15 @@ pub fn create(name: Str, written: Journal) -> SaveFile {
 
   body = layout.encode(written)
   io.save_new(path, layout.contents(body)) catch e {
-    // The file already has its name if it's only the folder that couldn't be synced.
-    if e.reason is not :exists and is_there(path, body) == true { fail LeftBehind {} }
+    // This leaves no file, unless it's only the folder that couldn't be synced. So one is only
+    // reported if it's found.
+    if e.reason is not :exists and look_for(path, body) is :found { fail LeftBehind {} }
     fail e
   }
 
   take_up(name, path, body) catch e {
-    if is_there(path, body) != false { fail LeftBehind {} }
+    // By now the file has certainly been made, so it's reported unless it's known to have gone.
+    if look_for(path, body) is :found | :unknown { fail LeftBehind {} }
     fail e
   }
 }
@@ -64,13 +66,16 @@ fn take_up(name: Str, path: Path, body: [u8]) -> SaveFile {
   made
 }
 
+// It's `unknown` if the disk won't say.
+type Presence = found | absent | unknown
+
 // Whether a name that was free now has the file that was made with this body, which may have been
-// added to. A file that can't be read is taken to be it. Returns none if the disk won't say.
-fn is_there(path: Path, body: [u8]) -> Bool? {
-  found = io.stat(path) catch _ { return none }
-  if found?.kind is not some(:file) { return false }
-  start = io.open(path).read_exact(layout.header_size, body.size) catch _ { return true }
-  start == body
+// added to. A file that can't be read is taken to be it.
+fn look_for(path: Path, body: [u8]) -> Presence {
+  named = io.stat(path) catch _ { return :unknown }
+  if named?.kind is not some(:file) { return :absent }
+  start = io.open(path).read_exact(layout.header_size, body.size) catch _ { return :found }
+  if start == body { :found } else { :absent }
 }
 
 // Opens a season's file, to go on saving in it. This writes nothing.
