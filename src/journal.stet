@@ -1,5 +1,7 @@
 // A season as its seed and the changes that the player has made. That's enough to play it again,
 // and gives away nothing that the screens haven't shown.
+part proofs/journal
+
 import bytes { Bytes }
 import ./commands { Command }
 import ./game { Game, Report }
@@ -95,75 +97,4 @@ pub fn Journal.replay(self) -> Progress? {
   }
 
   progress
-}
-
-// Gives a command in one season, and redoes what the journal would have of it in a copy. The game
-// never calls this, which is here for its claims.
-pub fn handle_and_redo(edit playing: Session, edit replayed: Progress, command: Command) -> Reply {
-  proved require identical(replayed.season, playing.game)
-
-  // Every change can be redone, and the journal misses nothing, not even a secret.
-  claim succeeds and identical(replayed.season, playing.game)
-  claim if succeeds {
-    replayed.report == if result is :morning(report) { report } else { old replayed.report }
-  }
-
-  // Typing `call` leaves just the session that resuming does.
-  claim if command is :look(:call) { identical(playing, Session.new(old replayed.season)) }
-
-  reply = playing.handle(command)
-  prove if reply is :moved(booking) {
-    replayed.season.booking_of(booking.party.name) returns found and found.party == booking.party
-  }
-
-  prove if reply is :swapped(first, second) {
-    replayed.season.booking_of(first.party.name) returns one
-      and replayed.season.booking_of(second.party.name) returns other
-      and one.party == first.party
-      and other.party == second.party
-  }
-
-  if change_in(reply) is some(change) {
-    replayed.redo(change) catch refusal {
-      prove reply is not :turned_away(_)
-      prove reply is not :canceled(_)
-      prove reply is not :booked(_)
-      prove reply is not :moved(_)
-      prove reply is not :swapped(_, _)
-      fail refusal
-    }
-  }
-
-  // The search is only short enough if it takes the replies one at a time.
-  spec agree = identical(replayed.season, playing.game)
-  prove if change_in(reply) is none { agree }
-  prove if reply is :laid(_) | :lifted(_) { agree }
-  prove if reply is :turned_away(_) { agree }
-  prove if reply is :canceled(_) { agree }
-  prove if reply is :booked(_) { agree }
-  spec before = old replayed.season
-  spec redone = replayed.season.register.bookings
-  prove if reply is :moved(booking) { replayed.season.register.has_on(booking.party, booking.site) }
-  prove if reply is :moved(_) { agree } by {
-    if reply is :moved(booking) and redone.get(booking.party.name) is some(again) {
-      prove replayed.season.follows_moves(before, [again])
-      game.moves_can_be_redone(before, replayed.season, [again], playing.game, [booking])
-    }
-  }
-
-  prove if reply is :swapped(first, second) {
-    replayed.season.register.has_on(first.party, first.site)
-      and replayed.season.register.has_on(second.party, second.site)
-  }
-
-  prove if reply is :swapped(_, _) { agree } by {
-    if reply is :swapped(first, second)
-        and redone.get(first.party.name) is some(one)
-        and redone.get(second.party.name) is some(other) {
-      prove replayed.season.follows_moves(before, [one, other])
-      game.moves_can_be_redone(before, replayed.season, [one, other], playing.game, [first, second])
-    }
-  }
-
-  reply
 }

@@ -1,5 +1,5 @@
 // Carries out the player's commands, and remembers the caution that they were last shown.
-part sequences
+part proofs/session
 
 import ./commands { Command, Page }
 import ./game { Caution, Game, Placing, Refusal, Report, SwapCaution, ends_the_stay }
