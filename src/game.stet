@@ -7,7 +7,7 @@ import ./ground { Dip, Ground }
 import ./night { Departure, Sleep }
 import ./parties { Party, Stay }
 import ./pitches { Site }
-import ./register { Booking, Register, Taken }
+import ./register { Booking, Register }
 import ./reviews { Luck, Rating, Review }
 import ./survey { Correction, Outlook, Warning }
 import ./weather { Night, Prediction, Surge, Weather, season_nights }
@@ -207,10 +207,6 @@ fn Game.vet(self, party: Party, site: Site, seen: Caution?) -> Caution? {
   if caution.warnings.is_empty() or seen == caution { none } else { caution }
 }
 
-fn write_in(edit book: Register, booking: Booking) {
-  book.put(booking) catch Taken { .. } { panic("the site was found to be free") }
-}
-
 pub fn Game.accept(edit self, site: Site, seen: Caution?) -> Placing {
   // It answers one call and adds one booking, or else changes nothing.
   claim if succeeds and result is :placed(booking) {
@@ -232,7 +228,7 @@ pub fn Game.accept(edit self, site: Site, seen: Caution?) -> Placing {
   if @vet(party, site, seen) is some(caution) { return :held_back(caution) }
 
   booking = Booking { party, site, rate: party.kind.price_of(site) }
-  write_in(edit @register, booking)
+  @register.put(booking)
   _ = @waiting.remove(0)
   :placed(booking)
 }
@@ -334,7 +330,7 @@ pub fn Game.move(edit self, name: Str, site: Site, seen: Caution?) -> Placing {
   if @vet(before.party, site, seen) is some(caution) { return :held_back(caution) }
 
   (after, move) = @plan_move(before, site)
-  write_in(edit @register, after)
+  @register.put(after)
   @moves_today.push(move)
   :placed(after)
 }

@@ -113,22 +113,15 @@ pub fn Register.obstacle(self, party: Party, site: Site, partner: Party? = none)
   none
 }
 
-pub data Taken { by: Booking }
-
 // Writes a booking in, in place of any that its party has already.
 pub fn Register.put(edit self, booking: Booking) {
-  claim fails == ((old self).obstacle(booking.party, booking.site) is not none)
-  claim if fails { identical(self, old self) }
-  claim if succeeds { @bookings.get(booking.party.name) == booking }
-  claim if succeeds and (old @bookings).has(booking.party.name) {
-    @differs_only_by([booking], old self)
-  }
-
+  proved require @obstacle(booking.party, booking.site) is none
+  claim @bookings.get(booking.party.name) == booking
+  claim if (old @bookings).has(booking.party.name) { @differs_only_by([booking], old self) }
   claim every name: Text {
     name == booking.party.name or @bookings.get(name) == (old @bookings).get(name)
   }
 
-  if @obstacle(booking.party, booking.site) is some(other) { fail Taken { by: other } }
   @bookings[booking.party.name] = booking
 }
 
