@@ -215,8 +215,8 @@ pub fn Game.accept(edit self, site: Site, seen: Caution?) -> Placing {
       and old @waiting == [booking.party] + @waiting
       and booking.site == site
       and not (old @register).bookings.has(booking.party.name)
-      and @register.bookings.get(booking.party.name) == booking
-      and @register.differs_only_in(booking.party.name, old @register)
+      and @register.has(booking)
+      and @register.differs_only_in([booking.party.name], old @register)
   } else {
     identical(self, old self)
   }
@@ -276,11 +276,13 @@ spec fn Game.move_to(self, after: Booking) -> Move {
 // charged for one move, and is down for the morning report in this order.
 pub spec fn Game.follows_moves(self, before: Game, moved: [Booking]) -> Bool {
   opaque
-  @register.differs_only_by(moved, before.register)
+  @register.differs_only_in(moved.map(after => after.party.name), before.register)
+    and @register.bookings.keys() == before.register.bookings.keys()
     and @moves_today == before.moves_today + moved.map(after => before.move_to(after))
     and identical(self, Game { ..before, register: @register, moves_today: @moves_today })
     and every after in moved {
-      before.register.bookings.get(after.party.name) is some(earlier)
+      @register.has(after)
+        and before.register.bookings.get(after.party.name) is some(earlier)
         and after.is_one_move_from(earlier, @today)
     }
 }
@@ -300,21 +302,18 @@ fn Game.plan_move(self, before: Booking, site: Site) -> (Booking, Move) {
 
 // Moves a party for the rest of its stay.
 pub fn Game.move(edit self, name: Str, site: Site, seen: Caution?) -> Placing {
-  // It changes one party's site, and no other booking, or else changes nothing.
+  // It moves one party to this site, or else changes nothing.
   claim if succeeds and result is :placed(booking) {
-    due = (old self).caution(booking.party, site)
-    (due.warnings.is_empty() or seen == due)
-      and (old @register).bookings.get(booking.party.name) is some(earlier)
-      and booking == Booking { ..earlier, site, visit: booking.visit }
-      and booking.visit.grievances.include(earlier.visit.grievances)
-      and @register.bookings.get(booking.party.name) == booking
-      and @register.differs_only_in(booking.party.name, old @register)
+    booking.site == site and @follows_moves(old self, [booking])
   } else {
     identical(self, old self)
   }
 
-  // It's charged for once, and put down for the morning report.
-  claim if succeeds and result is :placed(booking) { @follows_moves(old self, [booking]) }
+  // The player has seen any trouble that's predicted there.
+  claim if succeeds and result is :placed(booking) {
+    due = (old self).caution(booking.party, site)
+    due.warnings.is_empty() or seen == due
+  }
 
   // A move to a free site goes through once its caution has been seen.
   claim if seen is some(given)
@@ -360,26 +359,21 @@ pub spec fn Game.can_swap(self, first: Booking, second: Booking) -> Bool {
 
 // Gives each of two parties the other's site, for the rest of its own stay.
 pub fn Game.swap(edit self, first_name: Str, second_name: Str, seen: SwapCaution?) -> Swapping {
-  // It moves both parties, or else changes nothing.
+  // It moves each party to the site that the other had, or else changes nothing.
   claim if succeeds and result is :swapped(first, second) {
-    first_due = (old self).caution(first.party, first.site)
-    second_due = (old self).caution(second.party, second.site)
-    ((first_due.warnings.is_empty() and second_due.warnings.is_empty())
-        or seen == SwapCaution { first: first_due, second: second_due })
-      and (old @register).bookings.get(first.party.name) is some(first_was)
-      and (old @register).bookings.get(second.party.name) is some(second_was)
-      and first.is_one_move_from(first_was, @today)
-      and second.is_one_move_from(second_was, @today)
-      and (first.site, second.site) == (second_was.site, first_was.site)
-      and @register.bookings.get(first.party.name) == first
-      and @register.bookings.get(second.party.name) == second
-      and @register.differs_only_in_both(first.party.name, second.party.name, old @register)
+    (old @register).has_on(first.party, second.site)
+      and (old @register).has_on(second.party, first.site)
+      and @follows_moves(old self, [first, second])
   } else {
     identical(self, old self)
   }
 
+  // The player has seen any trouble that's predicted for either.
   claim if succeeds and result is :swapped(first, second) {
-    @follows_moves(old self, [first, second])
+    first_due = (old self).caution(first.party, first.site)
+    second_due = (old self).caution(second.party, second.site)
+    (first_due.warnings.is_empty() and second_due.warnings.is_empty())
+      or seen == SwapCaution { first: first_due, second: second_due }
   }
 
   // It goes through just if both sites can be had, and any caution has been seen.

@@ -66,6 +66,10 @@ pub proof fn no_two_parties_hold_the_same_ground(register: Register, pitch: Pitc
   }
 }
 
+pub spec fn Register.has(self, booking: Booking) -> Bool {
+  @bookings.get(booking.party.name) == booking
+}
+
 pub spec fn Register.has_on(self, party: Party, site: Site) -> Bool {
   @bookings.get(party.name) is some(booking) and booking.party == party and booking.site == site
 }
@@ -74,26 +78,11 @@ pub spec fn Register.has_elsewhere(self, party: Party, site: Site) -> Bool {
   @bookings.get(party.name) is some(booking) and booking.party == party and booking.site != site
 }
 
-pub spec fn Register.differs_only_in(self, name: Str, before: Register) -> Bool {
+// No booking has been added, changed or removed since `before`, except under these names.
+pub spec fn Register.differs_only_in(self, names: [Text], before: Register) -> Bool {
   every other: Text {
-    other == name or @bookings.get(other) == before.bookings.get(other)
+    names.has(other) or @bookings.get(other) == before.bookings.get(other)
   }
-}
-
-pub spec fn Register.differs_only_in_both(self, first: Str, second: Str, before: Register) -> Bool {
-  every other: Text {
-    other == first or other == second or @bookings.get(other) == before.bookings.get(other)
-  }
-}
-
-// These bookings have taken their parties' places, and the rest are as they were, in order.
-pub spec fn Register.differs_only_by(self, rewritten: [Booking], before: Register) -> Bool {
-  @bookings.keys() == before.bookings.keys()
-    and (every booking in rewritten { @bookings.get(booking.party.name) == booking })
-    and every name: Text {
-      rewritten.any(booking => booking.party.name == name)
-        or @bookings.get(name) == before.bookings.get(name)
-    }
 }
 
 pub fn Register.new() -> Register { Register {} }
@@ -116,11 +105,9 @@ pub fn Register.obstacle(self, party: Party, site: Site, partner: Party? = none)
 // Writes a booking in, in place of any that its party has already.
 pub fn Register.put(edit self, booking: Booking) {
   proved require @obstacle(booking.party, booking.site) is none
-  claim @bookings.get(booking.party.name) == booking
-  claim if (old @bookings).has(booking.party.name) { @differs_only_by([booking], old self) }
-  claim every name: Text {
-    name == booking.party.name or @bookings.get(name) == (old @bookings).get(name)
-  }
+  claim @has(booking)
+  claim @differs_only_in([booking.party.name], old self)
+  claim if (old @bookings).has(booking.party.name) { @bookings.keys() == (old @bookings).keys() }
 
   @bookings[booking.party.name] = booking
 }
@@ -132,7 +119,9 @@ pub fn Register.put_both(edit self, first: Booking, second: Booking) {
   proved require @obstacle(first.party, first.site, second.party) is none
   proved require @obstacle(second.party, second.site, first.party) is none
   proved require not first.is_in_the_way(second.site, second.party.stay)
-  claim @differs_only_by([first, second], old self)
+  claim @has(first) and @has(second)
+  claim @differs_only_in([first.party.name, second.party.name], old self)
+  claim @bookings.keys() == (old @bookings).keys()
 
   @bookings[first.party.name] = first
   @bookings[second.party.name] = second
@@ -145,9 +134,7 @@ pub fn Register.set_visit(edit self, name: Str, visit: Visit) {
 
 pub fn Register.remove(edit self, name: Str) {
   claim not @bookings.has(name)
-  claim every other: Text {
-    other == name or @bookings.get(other) == (old @bookings).get(other)
-  }
+  claim @differs_only_in([name], old self)
 
   _ = @bookings.swap_remove(name)
 }
