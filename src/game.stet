@@ -154,7 +154,30 @@ pub fn Game.caution(self, party: Party, site: Site) -> Caution {
   Caution { party, site, warnings: @outlook().warnings(site, nights.first, nights.last) }
 }
 
-// A party is only placed where trouble is predicted if the player has `seen` just that caution.
+// What's predicted for each party of a swap on the other's site. One of them may have no warnings.
+pub data SwapCaution { first: Caution, second: Caution }
+
+pub fn Game.swap_caution(self, first: Booking, second: Booking) -> SwapCaution {
+  SwapCaution {
+    first: @caution(first.party, second.site),
+    second: @caution(second.party, first.site),
+  }
+}
+
+// A caution of either kind.
+trait Warns { has_warnings(self) -> Bool }
+
+Caution is Warns {
+  fn has_warnings(self) -> Bool { not @warnings.is_empty() }
+}
+
+SwapCaution is Warns {
+  fn has_warnings(self) -> Bool { @first.has_warnings() or @second.has_warnings() }
+}
+
+// Nobody is placed where trouble is predicted until the player has `seen` just that caution.
+fn must_hold_back<T: Warns + Equal>(due: T, seen: T?) -> Bool { due.has_warnings() and seen != due }
+
 pub type Placing = placed(Booking) | held_back(Caution)
 
 // The site is the party's size, and no other party holds any of it on the nights that are left.
@@ -204,7 +227,7 @@ fn Game.vet(self, party: Party, site: Site, seen: Caution?) -> Caution? {
 
   @check_free(party, site)
   caution = @caution(party, site)
-  if caution.warnings.is_empty() or seen == caution { none } else { caution }
+  if must_hold_back(caution, seen) { caution } else { none }
 }
 
 pub fn Game.accept(edit self, site: Site, seen: Caution?) -> Placing {
@@ -334,20 +357,6 @@ pub fn Game.move(edit self, name: Str, site: Site, seen: Caution?) -> Placing {
   :placed(after)
 }
 
-// What's predicted for each party of a swap on the other's site. One of them may have no warnings.
-pub data SwapCaution { first: Caution, second: Caution }
-
-pub fn Game.swap_caution(self, first: Booking, second: Booking) -> SwapCaution {
-  SwapCaution {
-    first: @caution(first.party, second.site),
-    second: @caution(second.party, first.site),
-  }
-}
-
-pub fn SwapCaution.has_warnings(self) -> Bool {
-  not @first.warnings.is_empty() or not @second.warnings.is_empty()
-}
-
 pub type Swapping = swapped(first: Booking, second: Booking) | held_back(SwapCaution)
 
 // Their sites differ, and each is free for the other party once its holder has left it.
@@ -398,7 +407,7 @@ pub fn Game.swap(edit self, first_name: Str, second_name: Str, seen: SwapCaution
   @check_free(first.party, second.site, partner: second.party)
   @check_free(second.party, first.site, partner: first.party)
   caution = @swap_caution(first, second)
-  if caution.has_warnings() and seen != caution { return :held_back(caution) }
+  if must_hold_back(caution, seen) { return :held_back(caution) }
 
   (first_after, first_move) = @plan_move(first, second.site)
   (second_after, second_move) = @plan_move(second, first.site)
