@@ -338,13 +338,16 @@ pub fn Game.move(edit self, name: Str, site: Site, seen: Caution?) -> Placing {
     due.warnings.is_empty() or seen == due
   }
 
-  // A move to a free site goes through once its caution has been seen.
-  claim if seen is some(given)
-      and given.party.name == name
-      and (old @register).has_elsewhere(given.party, site)
-      and (old self).is_free_for(given.party, site)
-      and given == (old self).caution(given.party, site) {
-    succeeds and result is :placed(booking) and booking.party == given.party
+  // It goes through just if the site can be had, and any caution has been seen.
+  claim if (old self).booking_of(name) returns earlier {
+    due = (old self).caution(earlier.party, site)
+    if earlier.site == site or not (old self).is_free_for(earlier.party, site) {
+      fails
+    } else if not due.warnings.is_empty() and seen != due {
+      succeeds and result == :held_back(due)
+    } else {
+      succeeds and result is :placed(booking) and booking.party == earlier.party
+    }
   }
 
   before = @booking_of(name)

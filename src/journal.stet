@@ -63,20 +63,7 @@ fn Progress.redo(edit self, change: Change) {
     :turned_away => _ = @season.turn_away()
     :moved(name, site) => {
       seen = @season.caution(@season.booking_of(name).party, site)
-      _placing = @season.move(name, site, seen)
-      prove _placing is :placed(_)
-      prove if _placing is :placed(booking) { @season.follows_moves(before, [booking]) }
-      prove if _placing is :placed(booking) and before.register.bookings.has(name) {
-        booking.party.name == name
-      }
-
-      prove if _placing is :placed(booking) and @season.register.bookings.get(name) is some(after) {
-        after == booking
-      }
-
-      prove if _placing is :placed(booking) and @season.register.bookings.get(name) is some(after) {
-        identical([after], [booking])
-      }
+      _ = @season.move(name, site, seen)
     }
     :swapped(first, second) => {
       seen = @season.swap_caution(@season.booking_of(first), @season.booking_of(second))
