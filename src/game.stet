@@ -298,7 +298,6 @@ spec fn Game.move_to(self, after: Booking) -> Move {
 // This is the season `before`, except that some parties now have these bookings. Each has been
 // charged for one move, and is down for the morning report in this order.
 pub spec fn Game.follows_moves(self, before: Game, moved: [Booking]) -> Bool {
-  opaque
   @register.differs_only_in(moved.map(after => after.party.name), before.register)
     and @register.bookings.keys() == before.register.bookings.keys()
     and @moves_today == before.moves_today + moved.map(after => before.move_to(after))
