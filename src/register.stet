@@ -80,6 +80,7 @@ pub spec fn Register.has_elsewhere(self, party: Party, site: Site) -> Bool {
 
 // No booking has been added, changed or removed since `before`, except under these names.
 pub spec fn Register.differs_only_in(self, names: [Text], before: Register) -> Bool {
+  // With `names.has(other)`, the search for `Session.handle`'s proofs is too long.
   every other: Text {
     (any name in names { name == other }) or @bookings.get(other) == before.bookings.get(other)
   }

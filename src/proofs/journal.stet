@@ -16,6 +16,8 @@ pub fn handle_and_redo(edit playing: Session, edit replayed: Progress, command: 
   claim if command is :look(:call) { identical(playing, Session.new(old replayed.season)) }
 
   reply = playing.handle(command)
+
+  // The journal only has a party's name, which has to find the same party again.
   prove if reply is :moved(booking) {
     replayed.season.booking_of(booking.party.name) returns found and found.party == booking.party
   }
@@ -27,6 +29,7 @@ pub fn handle_and_redo(edit playing: Session, edit replayed: Progress, command: 
       and other.party == second.party
   }
 
+  // No kind of change is refused the second time.
   if change_in(reply) is some(change) {
     replayed.redo(change) catch refusal {
       prove reply is not :turned_away(_)
@@ -45,6 +48,8 @@ pub fn handle_and_redo(edit playing: Session, edit replayed: Progress, command: 
   prove if reply is :turned_away(_) { agree }
   prove if reply is :canceled(_) { agree }
   prove if reply is :booked(_) { agree }
+
+  // A move or a swap that's redone gives the same parties the same sites, and so the same season.
   spec before = old replayed.season
   spec redone = replayed.season.register.bookings
   prove if reply is :moved(booking) { replayed.season.register.has_on(booking.party, booking.site) }
