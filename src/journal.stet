@@ -45,16 +45,6 @@ pub data Progress { season: Game, report: Report? = none }
 
 // Makes a change again. The player saw any caution the first time.
 fn Progress.redo(edit self, change: Change) {
-  // A move goes through without being held back, and does nothing else.
-  spec before = old @season
-  claim if succeeds
-      and change is :moved(name, site)
-      and before.register.bookings.get(name) is some(was) {
-    @season.register.bookings.get(name) is some(after)
-      and (after.party, after.site) == (was.party, site)
-      and @season.follows_moves(before, [after])
-  }
-
   match change {
     :booked(site) => {
       seen = @season.caller().map(party => @season.caution(party, site))

@@ -2,6 +2,42 @@
 // claims.
 part of journal
 
+// `redo`, with the facts about it that `handle_and_redo` would be too slow to find for itself.
+fn Progress.redo_with_facts(edit self, change: Change) {
+  spec before = old @season
+
+  // Any party can be canceled, or moved to another site that's free.
+  claim if change is :canceled(name) and before.register.bookings.has(name) { succeeds }
+  claim if change is :moved(name, site) and before.register.bookings.get(name) is some(was) {
+    succeeds == (was.site != site and before.is_free_for(was.party, site))
+  }
+
+  // A move goes through without being held back, and does nothing else.
+  claim if succeeds
+      and change is :moved(name, site)
+      and before.register.bookings.get(name) is some(was) {
+    @season.register.bookings.get(name) is some(after)
+      and (after.party, after.site) == (was.party, site)
+      and @season.follows_moves(before, [after])
+  }
+
+  // So does a swap, just if both sites can be had.
+  claim if change is :swapped(name, other_name)
+      and before.register.bookings.get(name) is some(first)
+      and before.register.bookings.get(other_name) is some(second) {
+    succeeds == before.can_swap(first, second)
+      and if succeeds {
+        @season.register.bookings.get(name) is some(one)
+          and @season.register.bookings.get(other_name) is some(other)
+          and (one.party, one.site) == (first.party, second.site)
+          and (other.party, other.site) == (second.party, first.site)
+          and @season.follows_moves(before, [one, other])
+      }
+  }
+
+  @redo(change)
+}
+
 // Gives a command in one season, and redoes what the journal would have of it in a copy.
 pub fn handle_and_redo(edit playing: Session, edit replayed: Progress, command: Command) -> Reply {
   proved require identical(replayed.season, playing.game)
@@ -17,21 +53,9 @@ pub fn handle_and_redo(edit playing: Session, edit replayed: Progress, command: 
 
   reply = playing.handle(command)
 
-  // The journal only has a party's name, which has to find the same party again.
-  prove if reply is :moved(booking) {
-    replayed.season.booking_of(booking.party.name) returns found and found.party == booking.party
-  }
-
-  prove if reply is :swapped(first, second) {
-    replayed.season.booking_of(first.party.name) returns one
-      and replayed.season.booking_of(second.party.name) returns other
-      and one.party == first.party
-      and other.party == second.party
-  }
-
   // No kind of change is refused the second time.
   if change_in(reply) is some(change) {
-    replayed.redo(change) catch refusal {
+    replayed.redo_with_facts(change) catch refusal {
       prove reply is not :turned_away(_)
       prove reply is not :canceled(_)
       prove reply is not :booked(_)
