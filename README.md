@@ -108,7 +108,7 @@ of the last ten reviews, and the higher it is, the more people call.
 | `move NAME SITE` | Moves a party. It pays the new site's price if that's lower than its quote. |
 | `swap NAME NAME` | Gives two parties each other's sites. That counts as one move for each. |
 | `cancel NAME` | Ends a booking now. |
-| `lay DIP`, `lift DIP` | Puts a duckboard on a numbered dip, or picks it up. It bridges 40 cm of water. |
+| `lay DIP`, `lift DIP` | Bridges a numbered dip, in up to 40 cm of water, or frees the duckboard. |
 | `map`, `tides`, `pitches`, `bookings`, `reviews`, `call` | Looks something up. |
 | `rules`, `help` | Says what guests will and won't forgive, or lists the commands. |
 | `save NAME`, `quit` | Keeps the season in a file, or ends the game. |
@@ -256,7 +256,7 @@ Run `stet prove --thorough` and then `stet test --thorough --scripts` to check a
 the rules that must always hold, and the finer points of the rest.
 
 - Most claims are on the functions that they describe. src/proofs/ has the longer proofs, about
-  secrets, relaying duckboards and redoing changes. Nothing there runs in the game.
+  secrets, moving duckboards and redoing changes. Nothing there runs in the game.
 - A module's tests are beside it. Those in src/scenes/ run the whole program on a simulated machine,
   where they also damage its files, fail the disk, cut the power and start rival games.
 - src/random_play.tests plays the random seasons that many tests use, and src/books.tests checks

@@ -1,5 +1,5 @@
-// The proof that the journal misses nothing. The game never calls this, which is here for its
-// claims.
+// The proof that the journal misses nothing. The game never calls these functions, which are here
+// for their claims.
 part of journal
 
 // `redo`, with the facts about it that `handle_and_redo` would be too slow to find for itself.
